@@ -1,0 +1,15 @@
+# Notes
+
+## Open questions
+- **Who says that a slot is damaged?** The slots have no room for a checksum, so the caller lists the damaged ones, from a checksum or a lost packet of their own. Damage that isn't listed can change an item without its being reported.
+- **Which order of offsets?** The spec only says that it's fixed. Stage `t` uses `t` times a stride of about 0.618 of the slot count. In a simulation that spread damage about as little as a shuffled order did, and it lets the decoder say exactly which slots an item relied on. It's part of the format, so changing it makes old data unreadable.
+- **Must the stages run one after another?** I took them to define where each bit goes, and not the order of the work. The code gets the same result in linear time by going item by item, so the user's function is asked about the items in no particular order.
+
+## Rules that must always hold
+1. Every item begins at the start of its own slot.
+2. The slots are the smallest equal size that holds the total.
+3. Undamaged data decodes exactly.
+4. An item that fits its own slot is unaffected by damage to other slots.
+5. If I list every damaged slot, no wrong bit is passed off as right.
+6. An item is only reported if it read or passed over a slot that I listed.
+7. No damage makes the decoder crash, hang or give up on the other items.
