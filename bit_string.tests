@@ -1,0 +1,54 @@
+// These compare Bits with text that's made of 0 and 1.
+
+fn digits_of(bytes: [u8]) -> Text { bytes.map(byte => u64(byte).to_radix(2, 8)).join("") }
+
+fn sample_digits(size: Size) -> Text {
+  digits_of(List.filled_by(size, i => u8.wrap(i * 151 + 227)))[..size]
+}
+
+test "text is read and shown digit by digit" {
+  bits = try Bits.parse("0110")
+  expect bits.size == 4 and "{bits}" == "0110" and not bits.bit(0) and bits.bit(1)
+  expect Bits.parse("") == Bits.new()
+  expect Bits.parse("01 0") is none and Bits.parse("2") is none
+}
+
+test "the first bit is the highest of its byte" {
+  expect (try Bits.parse("1000000011")).to_bytes() == [0x80, 0xc0]
+  expect Bits.of_bytes([0x80, 0xff], 10) == Bits.parse("1000000011")
+  expect Bits.of_bytes([0x80, 0xff], 17) is none
+}
+
+test "bytes are cut to any size, and filled with zeros" {
+  bytes = List.filled_by(25, i => u8.wrap(i * 151 + 227))
+  for size in 0..=200 {
+    digits = digits_of(bytes)[..size]
+    bits = try Bits.of_bytes(bytes, size)
+    expect bits == try Bits.parse(digits)
+    expect digits_of(bits.to_bytes()) == digits.pad_end(size.round_up(8), '0')
+  }
+}
+
+test "numbers are written highest bit first" (fields: List<(u64, Width)>) {
+  var bits = Bits.new(), digits = ""
+  for (seed, width) in fields {
+    number = seed & ((u64(1) << width) - 1)
+    bits.put(Int(number), width)
+    if width > 0 { digits.add(number.to_radix(2, width)) }
+  }
+
+  expect "{bits}" == digits
+}
+
+test "a string is cut and joined again at every position" {
+  digits = sample_digits(each(0, 63, 64, 65, 128, 200))
+  whole = try Bits.parse(digits)
+  for cut in 0..=whole.size {
+    var front = whole.slice(0, cut)
+    back = whole.slice(cut, whole.size)
+    expect front == try Bits.parse(digits[..cut])
+    expect back == try Bits.parse(digits[cut..])
+    front.extend(back)
+    expect front == whole
+  }
+}
