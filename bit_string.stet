@@ -87,6 +87,15 @@ pub fn Bits.extend(edit self, other: Bits) {
   @append_word(other.tail, other.size % 64)
 }
 
+pub fn Bits.reader(self) -> Reader { @reader_between(0, @size) }
+
+// Returns a reader that sees only the bits from `start` up to `end`.
+internal fn Bits.reader_between(self, start: Int, end: Int) -> Reader {
+  require 0 <= start <= end <= @size
+
+  Reader { bits: self, start, at: start, end }
+}
+
 // Appends the first `count` bits of a word whose other bits are zero.
 inline fn Bits.append_word(edit self, word: u64, count: Int) {
   require 0 <= count <= 64
@@ -113,3 +122,55 @@ inline fn Bits.word(self, index: Size) -> u64 {
 
 // Keeps the highest `count` bits of a word, and clears the rest.
 inline fn first_bits(word: u64, count: Width) -> u64 { word & ~(u64.max_value() >> count) }
+
+// Reads a string of bits from front to back. A read that needs more bits than are left fails, and
+// doesn't move the reader.
+pub type Reader { bits: read Bits, start: Size, at: Size, end: Size } where start <= at <= end
+
+pub data OutOfBits {}
+
+OutOfBits is Shown {
+  fn text(self) -> Text { "the bits ran out" }
+}
+
+// Returns how many bits have been read.
+pub fn Reader.position(self) -> Size { @at - @start }
+
+pub inline fn Reader.skip(edit self, count: Int) fails OutOfBits {
+  require count >= 0
+
+  if count > @end - @at { fail OutOfBits {} }
+  @at += count
+}
+
+pub inline fn Reader.bit(edit self) -> Bool fails OutOfBits { @unsigned(1) == 1 }
+
+// Reads `width` bits as a number.
+pub inline fn Reader.unsigned(edit self, width: Width) -> Int fails OutOfBits {
+  window = @bits.window(@at)
+  @skip(width)
+  as_number(window, width)
+}
+
+// Returns how many 0 bits come before the next 1 bit, and moves past them and that bit.
+pub inline fn Reader.unary(edit self) -> Size fails OutOfBits {
+  var one_at = @at
+  while one_at < @end {
+    zeros = @bits.window(one_at).leading_zeros()
+    one_at += zeros
+    if zeros < 64 { break }
+  }
+
+  count = one_at - @at
+  @skip(count + 1)
+  count
+}
+
+// Returns the next `width` bits as a number without moving past them, to look a code up in a table.
+// Zeros stand in for bits past the end, so follow it with `skip`, which fails if they were needed.
+pub inline fn Reader.peek(self, width: Width) -> Int {
+  as_number(first_bits(@bits.window(@at), min(width, @end - @at)), width)
+}
+
+// Returns the highest `width` bits of a word as a number.
+inline fn as_number(word: u64, width: Width) -> Int { Int((word >> 1) >> (63 - width)) }

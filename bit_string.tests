@@ -52,3 +52,58 @@ test "a string is cut and joined again at every position" {
     expect front == whole
   }
 }
+
+test "a reader takes fields in order" {
+  bits = try Bits.parse("10110001")
+  var reader = bits.reader()
+  expect reader.bit() and reader.unsigned(3) == 3 and reader.peek(6) == 0b0001_00
+  expect reader.unsigned(5) fails OutOfBits {}
+  expect reader.unary() == 3 and reader.position() == 8
+}
+
+fn number_in(digits: Str) -> Int {
+  var number = 0
+  for digit in digits.bytes { number = 2 * number + Int(digit == '1') }
+  number
+}
+
+type Read = unsigned(Width) | peek(Width) | skip(u8) | unary
+
+test "a reader sees only its own part of a string" (reads: List<Read>, start: u8, size: u8) {
+  digits = sample_digits(520)
+  bits = try Bits.parse(digits)
+  var reader = bits.reader_between(start, Int(start) + size)
+  for read in reads {
+    rest = digits[start + reader.position()..Int(start) + size]
+    var taken = 0
+    match read {
+      :peek(width) => expect reader.peek(width) == number_in(rest.pad_end(width, '0')[..width])
+      :unsigned(width) if width <= rest.size => {
+        expect reader.unsigned(width) == number_in(rest[..width])
+        taken = width
+      }
+      :unsigned(width) => expect reader.unsigned(width) fails OutOfBits {}
+      :skip(count) if count <= rest.size => {
+        reader.skip(count)
+        taken = count
+      }
+      :skip(count) => expect reader.skip(count) fails OutOfBits {}
+      :unary => if rest.find('1') is some(zeros) {
+        expect reader.unary() == zeros
+        taken = zeros + 1
+      } else {
+        expect reader.unary() fails OutOfBits {}
+      }
+    }
+
+    expect size - reader.position() == rest.size - taken
+  }
+}
+
+test "a run of zeros can span words, and needs its closing 1" {
+  zeros = each(0, 63, 64, 65, 200)
+  bits = try Bits.parse("1" + "0".repeat(zeros) + "1")
+  var whole = bits.reader_between(1, bits.size), cut = bits.reader_between(1, bits.size - 1)
+  expect whole.unary() == zeros
+  expect cut.unary() fails OutOfBits {}
+}

@@ -6,4 +6,6 @@ pub module
 import ./bit_string
 
 pub type Bits = bit_string.Bits
+pub type Reader = bit_string.Reader
+pub type OutOfBits = bit_string.OutOfBits
 pub type Width = bit_string.Width
