@@ -1,0 +1,39 @@
+// The fixed order of offsets. In stage t, item i is offered what's left of slot (i + t * stride) %
+// count.
+//
+// The stride shares no factor with the count, so stepping by it threads all the slots into one
+// ring. Each item goes around that ring from its own slot, one step in each stage, and nobody
+// overtakes. So an item only ever gets what the items ahead of it have left, and the stages can be
+// worked out by going backward around the ring and giving each item all of its room at once.
+
+// 2^64 divided by the golden ratio.
+const golden_fraction: u64 = 0x9e37_79b9_7f4a_7c15
+
+// Returns the first number from 0.618 of the count, rounded down, that shares no factor with it.
+// That ratio scatters neighbors evenly around the ring, so a run of long items soon finds room.
+pub fn stride(count: Size) -> Size {
+  require count > 0
+  claim result < count and result.gcd(count) == 1
+
+  for candidate in Int(u64(count).mul_high(golden_fraction))..count - 1 {
+    if candidate.gcd(count) == 1 { return candidate }
+  }
+
+  count - 1
+}
+
+// Visits each slot once, going backward around the ring.
+pub type Backward { count: Size, stride: Size, slot: Size, left: Size }
+
+pub fn backward(count: Size) -> Backward {
+  Backward { count, stride: if count == 0 { 0 } else { stride(count) }, slot: 0, left: count }
+}
+
+pub Backward is Iterator {
+  fn next(edit self) -> Size? {
+    if @left == 0 { return none }
+    @left -= 1
+    @slot = if @slot >= @stride { @slot - @stride } else { @slot + @count - @stride }
+    @slot
+  }
+}
