@@ -22,6 +22,12 @@ Bits is Shown {
 
 pub fn Bits.new() -> Bits { Bits { words: [], tail: 0, size: 0 } }
 
+internal fn Bits.zeros(size: Size) -> Bits {
+  claim result.size == size
+
+  Bits { words: List.filled(size / 64, u64(0)), tail: 0, size }
+}
+
 // Reads text such as "0110". Returns none if it has any other character.
 pub fn Bits.parse(text: Str) -> Bits? {
   var bits = Bits.new()
@@ -85,6 +91,22 @@ pub fn Bits.put(edit self, number: Int, width: Width) {
 pub fn Bits.extend(edit self, other: Bits) {
   for word in other.words { @append_word(word, 64) }
   @append_word(other.tail, other.size % 64)
+}
+
+// Replaces the bits from `at` on with those of `source` from `start` up to `end`.
+internal fn Bits.overwrite(edit self, at: Size, source: Bits, start: Size, end: Size) {
+  require start <= end <= source.size, at + (end - start) <= @size
+
+  var done = 0
+  while done < end - start {
+    index = (at + done) / 64
+    shift = (at + done) % 64
+    count = min(end - start - done, 64 - shift)
+    mask = (u64.max_value() <<% (64 - count)) >> shift
+    edit word = if index < @words.size { @words[index] } else { @tail }
+    word = (word & ~mask) | ((source.window(start + done) >> shift) & mask)
+    done += count
+  }
 }
 
 pub fn Bits.reader(self) -> Reader { @reader_between(0, @size) }

@@ -53,6 +53,19 @@ test "a string is cut and joined again at every position" {
   }
 }
 
+test "overwriting changes only the bits that it's asked to" {
+  digits = sample_digits(400)
+  source = try Bits.parse(digits[200..])
+  start = each(0, 5, 64)
+  size = each(0, 1, 63, 64, 65, 130)
+  for at in 0..=200 - size {
+    var bits = try Bits.parse(digits[..200])
+    bits.overwrite(at, source, start, start + size)
+    expect bits
+      == try Bits.parse(digits[..at] + digits[200 + start..][..size] + digits[at + size..200])
+  }
+}
+
 test "a reader takes fields in order" {
   bits = try Bits.parse("10110001")
   var reader = bits.reader()
