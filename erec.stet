@@ -28,3 +28,30 @@ pub fn Slots.slot(self, index: Int) -> Bits {
 
   @bits.slice(index * @slot_size, (index + 1) * @slot_size)
 }
+
+// Returns all the slots, with no gaps between them and zeros to fill the last byte. The count and
+// the slot size aren't included, so send those by some way that's safe from damage.
+pub fn Slots.to_bytes(self) -> List<u8> { @bits.to_bytes() }
+
+// The bytes were too many or too few for the slots.
+pub data WrongSize { byte_count: Size, count: Size, slot_size: Size }
+
+WrongSize is Shown {
+  fn text(self) -> Text {
+    "{@byte_count} bytes is the wrong size for {@count} slots of {@slot_size} bits"
+  }
+}
+
+// Undoes `to_bytes`. Bytes of the wrong size are refused, since a wrong count or slot size would
+// misplace every item. If some were lost, put zeros in their place and list their slots as damaged.
+pub fn Slots.of_bytes(bytes: [u8], count: Size, slot_size: Size) -> Slots fails WrongSize {
+  claim fails == (bytes.size != (count * slot_size).ceil_div(8))
+  claim if succeeds { result.count == count and result.slot_size == slot_size }
+
+  if count.checked_mul(slot_size) is some(size) and size.ceil_div(8) == bytes.size {
+    bits = Bits.of_bytes(bytes, size) else panic("the bytes were just measured")
+    return Slots { count, slot_size, bits }
+  }
+
+  fail WrongSize { byte_count: bytes.size, count, slot_size }
+}

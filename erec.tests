@@ -53,3 +53,20 @@ test "every small set of sizes is laid out as the stages say" {
     }
   }
 }
+
+test "slots are laid end to end in bytes" {
+  slots = encode(["1111101", "00", "101001", "01", "10"].map(item => bits_of(item)))
+  expect slots.to_bytes() == [0b1111_0010, 0b1010_0110, 0b1010_0000]
+  expect Slots.of_bytes([0b1111_0010, 0b1010_0110, 0b1010_0000], 5, 4) == slots
+
+  // Damage to the last byte's padding is harmless.
+  expect Slots.of_bytes([0b1111_0010, 0b1010_0110, 0b1010_0101], 5, 4) == slots
+}
+
+test "bytes of the wrong size are refused" {
+  expect Slots.of_bytes([0, 0], 5, 4) fails WrongSize { byte_count: 2, count: 5, slot_size: 4 }
+  expect Slots.of_bytes([0, 0, 0, 0], 5, 4) fails WrongSize { byte_count: 4, .. }
+  expect Slots.of_bytes([], 1 << 32, 1 << 32) fails WrongSize { .. }
+  expect "{WrongSize { byte_count: 2, count: 5, slot_size: 4 }}"
+    == "2 bytes is the wrong size for 5 slots of 4 bits"
+}
