@@ -7,7 +7,7 @@
 
 pub module
 
-part encoder
+part encoder, decoder
 
 import ./bit_string
 import ./offsets

@@ -70,3 +70,81 @@ test "bytes of the wrong size are refused" {
   expect "{WrongSize { byte_count: 2, count: 5, slot_size: 4 }}"
     == "2 bytes is the wrong size for 5 slots of 4 bits"
 }
+
+// The tests' items are some zeros, a 1, and then `scale` bits of any kind for each of the zeros.
+fn random_item(edit rng: random.Rng, zeros: Size, scale: Size) -> Text {
+  "0".repeat(zeros) + "1" + random_digits(edit rng, scale * zeros)
+}
+
+fn skip_item(edit reader: Reader, scale: Size) { reader.skip(scale * reader.unary()) }
+
+fn is_whole_item(digits: Str, scale: Size) -> Bool {
+  digits.find('1') is some(zeros) and digits.size == zeros + 1 + scale * zeros
+}
+
+fn slots_of(digits: [Text]) -> Slots {
+  Slots.of_bytes(bits_of(digits.join("")).to_bytes(), digits.size, digits.first()?.size else 0)
+}
+
+type Zeros = Int where 0 <= it <= 12
+type Scale = Int where 0 <= it <= 20
+
+test "undamaged data decodes exactly" (shape: List<Zeros>, scale: Scale, seed: Int) {
+  var rng = random.new(seed)
+  items = shape.map(zeros => bits_of(random_item(edit rng, zeros, scale)))
+  sent = encode(items)
+  received = Slots.of_bytes(sent.to_bytes(), sent.count, sent.slot_size)
+  decoded = decode(received, (_, edit reader) => skip_item(edit reader, scale))
+  expect decoded == items.map(item => Item.intact(item))
+}
+
+test "each item can have a code of its own, and can be empty" (sizes: List<u8>, seed: Int) {
+  var rng = random.new(seed), calls = List.filled(sizes.size, 0)
+  items = sizes.map(size => bits_of(random_digits(edit rng, size)))
+  decoded = decode(encode(items), (index, edit reader) => {
+    calls[index] += 1
+    reader.skip(sizes[index])
+  })
+
+  expect decoded == items.map(item => Item.intact(item))
+  expect calls.all(count => count <= 3)
+}
+
+fn expect_staged_reading(digits: [Text], scale: Size) {
+  expected = model.staged_decode(digits, (_, item) => is_whole_item(item, scale)).map(found => {
+    bits = bits_of(found.digits)
+    if found.is_complete { Item.intact(bits) } else { Item.unfinished(bits) }
+  })
+
+  expect decode(slots_of(digits), (_, edit reader) => skip_item(edit reader, scale)) == expected
+}
+
+type Count = Int where 0 <= it <= 30
+
+test "any bits at all are read as the stages say" (
+  count: Count,
+  slot_size: u8,
+  scale: Scale,
+  seed: Int,
+) {
+  var rng = random.new(seed)
+  expect_staged_reading(List.filled_by(count, _ => random_digits(edit rng, slot_size % 80)), scale)
+}
+
+test "every filling of a few small slots is read as the stages say" {
+  (count, slot_size) = each((1, 4), (2, 4), (3, 3), (5, 2))
+  for filling in 0..1 << (count * slot_size) {
+    digits = filling.to_radix(2, count * slot_size)
+    expect_staged_reading(List.filled_by(count, i => Text(digits[i * slot_size..][..slot_size])), 1)
+  }
+}
+
+test "a function that changes its answer gets no item from it" {
+  var calls = 0
+  decoded = decode(slots_of(["1100", "1011"]), (index, edit reader) => {
+    if index == 0 { calls += 1 }
+    reader.skip(if index == 1 { 1 } else if calls == 1 { 5 } else { 4 })
+  })
+
+  expect decoded == [:unfinished(bits_of("1100011")), :intact(bits_of("1"))]
+}
