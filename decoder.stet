@@ -2,23 +2,51 @@ part of erec
 
 // What the decoder found for one item.
 pub type Item =
-  | intact(Bits)      // It ended.
-  | unfinished(Bits)  // It took all the room that it could reach, and still didn't end.
+  | intact(Bits)      // It ended, and didn't depend on a slot that was listed as damaged.
+  | suspect(Suspect)  // It depended on one, so it may be wrong and may not have ended.
+  | unfinished(Bits)  // It never ended, which points to damage that wasn't listed.
+
+// The first `trusted_size` bits were read before the item came to a damaged slot.
+pub data Suspect { bits: Bits, trusted_size: Size }
 
 // Returns the item's bits, whether or not they can be trusted.
 pub fn Item.bits(self) -> read Bits {
   match self {
     :intact(bits) | :unfinished(bits) => bits
+    :suspect(suspect) => suspect.bits
   }
 }
 
-// Finds the items in their slots, and returns them in order.
+// The list of damaged slots had an index that's out of range.
+pub data NoSuchSlot { index: Int }
+
+NoSuchSlot is Shown {
+  fn text(self) -> Text {
+    "slot {@index} is listed as damaged, but there's no such slot"
+  }
+}
+
+// Finds the items in their slots, and returns them in order. `damaged` lists the slots that may be
+// wrong, in any order. An item depends on each slot that it read from or passed over, since a
+// damaged slot that looks full may really have held part of it.
 //
 // `read_item` says whether an item is complete. It gets the item's index and a reader at its first
 // bit. It reads to the item's end and returns, or lets the reader's failure pass if the bits run
-// out first. It's called up to three times for each item, and in no particular order of items.
-pub fn decode(slots: Slots, read_item: fn(Size, edit Reader) fails OutOfBits) -> List<Item> {
-  claim result.size == slots.count
+// out first. Damage can give it any bits at all, and if they're invalid it should just return. It's
+// called up to three times for each item, and in no particular order of items.
+pub fn decode(
+  slots: Slots,
+  damaged: [Int],
+  read_item: fn(Size, edit Reader) fails OutOfBits,
+) -> List<Item> fails NoSuchSlot {
+  claim fails == damaged.any(index => index < 0 or index >= slots.count)
+  claim if succeeds { result.size == slots.count }
+
+  var is_damaged = List.filled(slots.count, false)
+  for index in damaged {
+    if index < 0 or index >= slots.count { fail NoSuchSlot { index } }
+    is_damaged[index] = true
+  }
 
   // In stage 0 an item sees only its own slot, so no other can affect one that ends there.
   var items = List<Item>(), sizes = List<Size?>()
@@ -26,16 +54,21 @@ pub fn decode(slots: Slots, read_item: fn(Size, edit Reader) fails OutOfBits) ->
     start = index * slots.slot_size
     size = item_size(index, slots.bits.reader_between(start, start + slots.slot_size), read_item)
     sizes.push(size)
-    items.push(match size {
-      none => :unfinished(Bits.new())
-      some(length) => :intact(slots.bits.slice(start, start + length))
-    })
+    items.push(
+      if size is some(length) {
+        bits = slots.bits.slice(start, start + length)
+        if is_damaged[index] { :suspect(Suspect { bits, trusted_size: 0 }) } else { :intact(bits) }
+      } else {
+        :unfinished(Bits.new())  // The later stages replace this.
+      }
+    )
   }
 
   var spare = Spare.new(slots.bits.size), waiting = List<Size>()
   for index in offsets.backward(slots.count) {
     start = index * slots.slot_size
     spare.push_front(slots.bits, start + (sizes[index] else 0), start + slots.slot_size)
+    if is_damaged[index] { spare.trusted_size = 0 }
     if sizes[index] is not none { continue }
     size = spare.measure(index, slots.slot_size, read_item)
     items[index] = spare.take_item(size)
@@ -46,6 +79,7 @@ pub fn decode(slots: Slots, read_item: fn(Size, edit Reader) fails OutOfBits) ->
   for index in waiting {
     so_far = items[index].bits()
     spare.push_front(so_far, 0, so_far.size)
+    if items[index] is :suspect(suspect) { spare.trusted_size = suspect.trusted_size }
     size = spare.measure(index, so_far.size, read_item)
     items[index] = spare.take_item(size)
   }
@@ -64,14 +98,16 @@ fn item_size(
 }
 
 // The bits that no item has taken, of the slots that the walk has passed. They run from `start` to
-// the end of `bits`, in the order that the stages would offer them to the next item.
-type Spare { bits: Bits, start: Size }
+// the end of `bits`, in the order that the stages would offer them to the next item. Once the walk
+// has passed a damaged slot, `trusted_size` is how many of them come before the nearest one.
+type Spare { bits: Bits, start: Size, trusted_size: Size? = none }
 
 fn Spare.new(capacity: Size) -> Spare { Spare { bits: Bits.zeros(capacity), start: capacity } }
 
 fn Spare.push_front(edit self, source: Bits, start: Size, end: Size) {
   @start -= end - start
   @bits.overwrite(@start, source, start, end)
+  if @trusted_size is some(trusted) { @trusted_size = trusted + (end - start) }
 }
 
 // Returns the size of the item at the front, or none if it's not complete. Its first `too_few` bits
@@ -89,8 +125,14 @@ fn Spare.measure(
 
 // Removes the item at the front, which takes all the bits if it has no size.
 fn Spare.take_item(edit self, size: Size?) -> Item {
-  end = if size is some(length) { @start + length } else { @bits.size }
-  bits = @bits.slice(@start, end)
-  @start = end
-  if size is none { :unfinished(bits) } else { :intact(bits) }
+  bits = @bits.slice(@start, if size is some(length) { @start + length } else { @bits.size })
+  @start += bits.size
+  trusted = @trusted_size else return if size is none { :unfinished(bits) } else { :intact(bits) }
+  if size is not none and bits.size <= trusted {
+    @trusted_size = trusted - bits.size
+    return :intact(bits)
+  }
+
+  @trusted_size = 0
+  :suspect(Suspect { bits, trusted_size: trusted })
 }

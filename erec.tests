@@ -94,14 +94,14 @@ test "undamaged data decodes exactly" (shape: List<Zeros>, scale: Scale, seed: I
   items = shape.map(zeros => bits_of(random_item(edit rng, zeros, scale)))
   sent = encode(items)
   received = Slots.of_bytes(sent.to_bytes(), sent.count, sent.slot_size)
-  decoded = decode(received, (_, edit reader) => skip_item(edit reader, scale))
+  decoded = decode(received, [], (_, edit reader) => skip_item(edit reader, scale))
   expect decoded == items.map(item => Item.intact(item))
 }
 
 test "each item can have a code of its own, and can be empty" (sizes: List<u8>, seed: Int) {
   var rng = random.new(seed), calls = List.filled(sizes.size, 0)
   items = sizes.map(size => bits_of(random_digits(edit rng, size)))
-  decoded = decode(encode(items), (index, edit reader) => {
+  decoded = decode(encode(items), [], (index, edit reader) => {
     calls[index] += 1
     reader.skip(sizes[index])
   })
@@ -110,41 +110,131 @@ test "each item can have a code of its own, and can be empty" (sizes: List<u8>, 
   expect calls.all(count => count <= 3)
 }
 
-fn expect_staged_reading(digits: [Text], scale: Size) {
-  expected = model.staged_decode(digits, (_, item) => is_whole_item(item, scale)).map(found => {
-    bits = bits_of(found.digits)
-    if found.is_complete { Item.intact(bits) } else { Item.unfinished(bits) }
+fn decode_digits(digits: [Text], damaged: [Int], scale: Size) -> List<Item> {
+  decode(slots_of(digits), damaged, (_, edit reader) => skip_item(edit reader, scale))
+}
+
+fn expect_staged_reading(digits: [Text], damaged: [Int], scale: Size) {
+  found = model.staged_decode(digits, damaged, (_, item) => is_whole_item(item, scale))
+  expected = found.map(item => {
+    bits = bits_of(item.digits)
+    match item.size_at_damage {
+      some(trusted_size) => Item.suspect(Suspect { bits, trusted_size })
+      none if item.is_complete => Item.intact(bits)
+      none => Item.unfinished(bits)
+    }
   })
 
-  expect decode(slots_of(digits), (_, edit reader) => skip_item(edit reader, scale)) == expected
+  expect decode_digits(digits, damaged, scale) == expected
 }
 
 type Count = Int where 0 <= it <= 30
 
-test "any bits at all are read as the stages say" (
+test "any bits at all are read and reported as the stages say" (
   count: Count,
   slot_size: u8,
   scale: Scale,
   seed: Int,
 ) {
   var rng = random.new(seed)
-  expect_staged_reading(List.filled_by(count, _ => random_digits(edit rng, slot_size % 80)), scale)
+  digits = List.filled_by(count, _ => random_digits(edit rng, slot_size % 80))
+  for damaged_count in 0..=min(count, 3) {
+    expect_staged_reading(digits, List.filled_by(damaged_count, _ => rng.below(count)), scale)
+  }
 }
 
-test "every filling of a few small slots is read as the stages say" {
-  (count, slot_size) = each((1, 4), (2, 4), (3, 3), (5, 2))
-  for filling in 0..1 << (count * slot_size) {
+// Returns every way to fill some small slots.
+fn every_filling(count: Size, slot_size: Size) -> List<List<Text>> {
+  List.filled_by(1 << (count * slot_size), filling => {
     digits = filling.to_radix(2, count * slot_size)
-    expect_staged_reading(List.filled_by(count, i => Text(digits[i * slot_size..][..slot_size])), 1)
+    List.filled_by(count, i => Text(digits[i * slot_size..][..slot_size]))
+  })
+}
+
+test "every filling of a few small slots is read and reported as the stages say" {
+  (count, slot_size) = each((1, 4), (2, 4), (3, 3), (5, 2))
+  for digits in every_filling(count, slot_size) {
+    expect_staged_reading(digits, [], 1)
+    for first in 0..count {
+      for second in first..count { expect_staged_reading(digits, [second, first], 1) }
+    }
   }
 }
 
 test "a function that changes its answer gets no item from it" {
   var calls = 0
-  decoded = decode(slots_of(["1100", "1011"]), (index, edit reader) => {
+  decoded = decode(slots_of(["1100", "1011"]), [], (index, edit reader) => {
     if index == 0 { calls += 1 }
     reader.skip(if index == 1 { 1 } else if calls == 1 { 5 } else { 4 })
   })
 
   expect decoded == [:unfinished(bits_of("1100011")), :intact(bits_of("1"))]
+}
+
+test "an item that passes over a damaged slot is reported, though it took nothing from it" {
+  // Item 0 fills its slot, finds slot 1 full, and ends in slot 2.
+  expect decode_digits(["001", "010", "111"], [1], 1) == [
+    :suspect(Suspect { bits: bits_of("00111"), trusted_size: 3 }),
+    :suspect(Suspect { bits: bits_of("010"), trusted_size: 0 }),
+    :intact(bits_of("1")),
+  ]
+}
+
+test "a damaged slot has to exist" {
+  index = each(-1, 2, Int.max_value())
+  expect decode_digits(["1", "1"], [0, index], 1) fails NoSuchSlot { index }
+}
+
+// Checks what a user relies on against the items that were sent, with no use of the model.
+fn expect_damage_contained(items: [Text], received: [Text], damaged: [Int], scale: Size) {
+  listed = decode_digits(received, damaged, scale)
+  unlisted = decode_digits(received, [], scale)
+  for index, item in items {
+    match listed[index] {
+      :intact(bits) => expect "{bits}" == item
+      :suspect(suspect) => expect item.starts_with("{suspect.bits}"[..suspect.trusted_size])
+      :unfinished(_) => expect false
+    }
+
+    expect listed[index].bits() == unlisted[index].bits()
+    if item.size <= received[index].size and not damaged.has(index) {
+      expect listed[index] == :intact(bits_of(item)) and unlisted[index] == listed[index]
+    }
+  }
+}
+
+test "damage spares the items that fit, and no wrong bit is passed off as right" (
+  shape: List<Zeros>,
+  scale: Scale,
+  seed: Int,
+) {
+  var rng = random.new(seed)
+  items = shape.map(zeros => random_item(edit rng, zeros, scale))
+  sent = encode(items.map(item => bits_of(item)))
+  var received = sent.digits(), damaged = List<Int>()
+  for _ in 0..min(items.size, 4) {
+    slot = rng.below(items.size)
+    damaged.push(slot)
+    received[slot] = match rng.below(3) {
+      0 => "0".repeat(sent.slot_size)
+      1 => "1".repeat(sent.slot_size)
+      else => random_digits(edit rng, sent.slot_size)
+    }
+
+    expect_damage_contained(items, received, damaged, scale)
+  }
+}
+
+test "every way to damage one slot of a few small items is contained" {
+  for choice in 0..3.pow(5) {
+    items = List.filled_by(5, i => Text(["1", "010", "0001101"][choice / 3.pow(i) % 3]))
+    sent = encode(items.map(item => bits_of(item)))
+    for slot in 0..5 {
+      for filling in every_filling(1, sent.slot_size) {
+        var received = sent.digits()
+        received[slot] = filling[0]
+        expect_damage_contained(items, received, [slot], 1)
+      }
+    }
+  }
 }

@@ -35,16 +35,26 @@ pub fn staged_encode(items: [Text]) -> List<Text> {
   slots.map(slot => slot.pad_end(slot_size, '0'))
 }
 
-pub data Found { digits: Text = "", is_complete: Bool = false }
+// `size_at_damage` is how many bits the item had when it first came to a damaged slot.
+pub data Found { digits: Text = "", is_complete: Bool = false, size_at_damage: Size? = none }
 
 // Replays the stages, and asks after each bit whether the item is complete.
-pub fn staged_decode(slots: [Text], is_complete: fn(Size, Str) -> Bool) -> List<Found> {
+pub fn staged_decode(
+  slots: [Text],
+  damaged: [Int],
+  is_complete: fn(Size, Str) -> Bool,
+) -> List<Found> {
   var items = List.filled_by(slots.size, index => Found { is_complete: is_complete(index, "") })
   var used = List.filled(slots.size, 0)
   for offset in stage_offsets(slots.size) {
     for index in 0..slots.size {
       edit item = items[index]
       slot = (index + offset) % slots.size
+      looks_at_slot = slot == index or not item.is_complete
+      if looks_at_slot and damaged.has(slot) and item.size_at_damage is none {
+        item.size_at_damage = item.digits.size
+      }
+
       while not item.is_complete and used[slot] < slots[slot].size {
         item.digits.add(slots[slot][used[slot]..used[slot] + 1])
         used[slot] += 1
