@@ -1,0 +1,78 @@
+// Runs a million items through the built package, in shapes that would take hours if the work grew
+// with the square of their number, and prints how long each took.
+import random
+import ../erec { Bits, Item, Reader, Slots }
+
+const count = 1_000_000
+
+data Mismatch { shape: Text }
+
+// Each item is its payload's size in 32 bits, or in 8 if it's small, and then the payload.
+fn make_item(edit rng: random.Rng, payload_size: Size) -> Bits {
+  var bits = Bits.new()
+  bits.put(min(payload_size, 255), 8)
+  if payload_size >= 255 { bits.put(payload_size, 32) }
+  for done in 0..payload_size by 32 {
+    width = min(32, payload_size - done)
+    bits.put(rng.below(1 << width), width)
+  }
+
+  bits
+}
+
+fn skip_item(edit reader: Reader) {
+  short_size = reader.unsigned(8)
+  reader.skip(if short_size < 255 { short_size } else { reader.unsigned(32) })
+}
+
+fn is_right(decoded: Item, sent: Bits) -> Bool {
+  match decoded {
+    :intact(bits) => bits == sent
+    :suspect(suspect) =>
+      suspect.bits.slice(0, suspect.trusted_size) == sent.slice(0, suspect.trusted_size)
+    :unfinished(_) => false
+  }
+}
+
+fn try_shape(shape: Str, payload_sizes: [Int]) {
+  var rng = random.new(1)
+  items = payload_sizes.map(size => make_item(edit rng, size))
+  started = Clock.monotonic()
+  slots = erec.encode(items)
+  encoded = Clock.monotonic()
+  decoded = erec.decode(slots, [], (_, edit reader) => skip_item(edit reader))
+  finished = Clock.monotonic()
+  if decoded != items.map(item => Item.intact(item)) { fail Mismatch { shape } }
+
+  // This inverts the first bit of a slot, which is part of its item's size.
+  damaged = count / 2
+  first_bit = damaged * slots.slot_size
+  var bytes = slots.to_bytes()
+  bytes[first_bit / 8] ^= u8(0x80) >> (first_bit % 8)
+  received = Slots.of_bytes(bytes, count, slots.slot_size)
+  salvaged = erec.decode(received, [damaged], (_, edit reader) => skip_item(edit reader))
+  for index, item in items {
+    if not is_right(salvaged[index], item) { fail Mismatch { shape } }
+  }
+
+  Console.print(
+    "{shape}: {bytes.size} bytes, encoded in {(encoded - started).ms()} ms, decoded in "
+      + "{(finished - encoded).ms()} ms, {salvaged.count(item => item is :suspect(_))} suspect after one bad slot"
+  )
+}
+
+// In these slots every item claims to be longer than all of them together.
+fn try_endless_items() {
+  slots = Slots.of_bytes(List.filled(8 * count, u8(0xff)), count, 64)
+  decoded = erec.decode(slots, [], (_, edit reader) => skip_item(edit reader))
+  if not decoded.all(item => item is :unfinished(_)) { fail Mismatch { shape: "endless" } }
+}
+
+fn main() {
+  var rng = random.new(2)
+  try_shape("random sizes", List.filled_by(count, _ => rng.below(80)))
+  try_shape("larger items", List.filled_by(count, _ => rng.below(1000)))
+  try_shape("long half, short half", List.filled_by(count, i => if i < count / 2 { 80 } else { 0 }))
+  try_shape("one giant", List.filled_by(count, i => if i == 7 { 40 * count } else { 0 }))
+  try_endless_items()
+}
