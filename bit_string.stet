@@ -109,6 +109,9 @@ internal fn Bits.overwrite(edit self, at: Size, source: Bits, start: Size, end: 
   }
 }
 
+// Hints that the bits at a position will be needed soon.
+internal inline fn Bits.prefetch(self, at: Size) { @words.prefetch(at / 64) }
+
 pub fn Bits.reader(self) -> Reader { @reader_between(0, @size) }
 
 // Returns a reader that sees only the bits from `start` up to `end`.

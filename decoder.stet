@@ -65,7 +65,10 @@ pub fn decode(
   }
 
   var spare = Spare.new(slots.bits.size), waiting = List<Size>()
-  for index in offsets.backward(slots.count) {
+  for Visit { index, upcoming } in offsets.backward(slots.count) {
+    items.prefetch(upcoming)
+    sizes.prefetch(upcoming)
+    slots.bits.prefetch(upcoming * slots.slot_size)
     start = index * slots.slot_size
     spare.push_front(slots.bits, start + (sizes[index] else 0), start + slots.slot_size)
     if is_damaged[index] { spare.trusted_size = 0 }

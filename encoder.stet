@@ -19,7 +19,9 @@ pub fn encode(items: [Bits]) -> Slots {
   var bits = Bits.zeros(count * slot_size)
   var rooms = List<Room>()  // The last of these is the first that the next item will be offered.
   var waiting = List<Overflow>()
-  for index in offsets.backward(count) {
+  for Visit { index, upcoming } in offsets.backward(count) {
+    items.prefetch(upcoming)
+    bits.prefetch(upcoming * slot_size)
     rooms.push(Room { start: index * slot_size, end: (index + 1) * slot_size })
     placed = pour(items[index], 0, edit rooms, edit bits)
     if placed < items[index].size { waiting.push(Overflow { index, placed }) }

@@ -10,7 +10,7 @@ pub module
 part encoder, decoder
 
 import ./bit_string
-import ./offsets
+import ./offsets { Visit }
 
 pub type Bits = bit_string.Bits
 pub type Reader = bit_string.Reader

@@ -22,18 +22,35 @@ pub fn stride(count: Size) -> Size {
   count - 1
 }
 
+// A slot to visit, and one that will be visited soon. The walk jumps about in memory, so its users
+// prefetch what they'll need for the second.
+pub data Visit { index: Size, upcoming: Size }
+
+const prefetch_distance = 12
+
 // Visits each slot once, going backward around the ring.
-pub type Backward { count: Size, stride: Size, slot: Size, left: Size }
+pub type Backward { count: Size, stride: Size, index: Size, upcoming: Size, left: Size }
 
 pub fn backward(count: Size) -> Backward {
-  Backward { count, stride: if count == 0 { 0 } else { stride(count) }, slot: 0, left: count }
+  if count == 0 {
+    return Backward { count, stride: 0, index: 0, upcoming: 0, left: 0 }
+  }
+
+  var walk = Backward { count, stride: stride(count), index: 0, upcoming: 0, left: count }
+  for _ in 0..prefetch_distance { walk.upcoming = walk.before(walk.upcoming) }
+  walk
+}
+
+fn Backward.before(self, index: Size) -> Size {
+  if index >= @stride { index - @stride } else { index + @count - @stride }
 }
 
 pub Backward is Iterator {
-  fn next(edit self) -> Size? {
+  fn next(edit self) -> Visit? {
     if @left == 0 { return none }
     @left -= 1
-    @slot = if @slot >= @stride { @slot - @stride } else { @slot + @count - @stride }
-    @slot
+    @index = @before(@index)
+    @upcoming = @before(@upcoming)
+    Visit { index: @index, upcoming: @upcoming }
   }
 }

@@ -13,10 +13,12 @@ test stride {
   1_000_000_000 => 618_033_989
 }
 
-test "the walk goes against the stride" { expect backward(5).list() == [2, 4, 1, 3, 0] }
+test "the walk goes against the stride" {
+  expect backward(5).map(visit => visit.index) == [2, 4, 1, 3, 0]
+}
 
 test "the walk visits each slot once" {
   for count in 0..300 {
-    expect backward(count).list().sorted() == List.filled_by(count, slot => slot)
+    expect backward(count).map(visit => visit.index).sorted() == List.filled_by(count, slot => slot)
   }
 }
