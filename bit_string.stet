@@ -6,6 +6,7 @@ pub type Width = Int where 0 <= it <= 63
 // The last, partly filled word is kept apart from the full ones, so that a string of fewer than 64
 // bits needs no allocation. Its unused low bits are zero, so equal strings have equal fields.
 pub type Bits { words: List<u64>, tail: u64, pub readonly size: Size }
+  claim @words.size == @size / 64
 
 Bits is Equal
 

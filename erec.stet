@@ -19,6 +19,7 @@ pub type Width = bit_string.Width
 
 // Equal slots, laid end to end. The slot size is in bits.
 pub type Slots { pub readonly count: Size, pub readonly slot_size: Size, bits: Bits }
+  claim @bits.size == @count * @slot_size
 
 Slots is Equal
 
@@ -31,7 +32,11 @@ pub fn Slots.slot(self, index: Int) -> Bits {
 
 // Returns all the slots, with no gaps between them and zeros to fill the last byte. The count and
 // the slot size aren't included, so send those by some way that's safe from damage.
-pub fn Slots.to_bytes(self) -> List<u8> { @bits.to_bytes() }
+pub fn Slots.to_bytes(self) -> List<u8> {
+  claim result.size == (@count * @slot_size).ceil_div(8)
+
+  @bits.to_bytes()
+}
 
 // The bytes were too many or too few for the slots.
 pub data WrongSize { byte_count: Size, count: Size, slot_size: Size }
