@@ -153,33 +153,40 @@ inline fn first_bits(word: u64, count: Width) -> u64 { word & ~(u64.max_value() 
 // doesn't move the reader.
 pub type Reader { bits: read Bits, start: Size, at: Size, end: Size } where start <= at <= end
 
-pub data OutOfBits {}
+// Counts and widths often come from the bits themselves, which may be damaged. So an impossible one
+// fails with `invalid`, and doesn't panic. A user's own parser can fail with that too.
+pub type ReadError = out_of_bits | invalid
 
-OutOfBits is Shown {
-  fn text(self) -> Text { "the bits ran out" }
+ReadError is Shown {
+  fn text(self) -> Text {
+    match self {
+      :out_of_bits => "the bits ran out"
+      :invalid => "the bits aren't a valid code"
+    }
+  }
 }
 
 // Returns how many bits have been read.
 pub fn Reader.position(self) -> Size { @at - @start }
 
-pub inline fn Reader.skip(edit self, count: Int) fails OutOfBits {
-  require count >= 0
-
-  if count > @end - @at { fail OutOfBits {} }
+pub inline fn Reader.skip(edit self, count: Int) fails ReadError {
+  if count < 0 { fail :invalid }
+  if count > @end - @at { fail :out_of_bits }
   @at += count
 }
 
-pub inline fn Reader.bit(edit self) -> Bool fails OutOfBits { @unsigned(1) == 1 }
+pub inline fn Reader.bit(edit self) -> Bool fails ReadError { @unsigned(1) == 1 }
 
-// Reads `width` bits as a number.
-pub inline fn Reader.unsigned(edit self, width: Width) -> Int fails OutOfBits {
+// Reads from 0 to 63 bits as a number.
+pub inline fn Reader.unsigned(edit self, count: Int) -> Int fails ReadError {
+  width = Width.of(count) else fail :invalid
   window = @bits.window(@at)
   @skip(width)
   as_number(window, width)
 }
 
 // Returns how many 0 bits come before the next 1 bit, and moves past them and that bit.
-pub inline fn Reader.unary(edit self) -> Size fails OutOfBits {
+pub inline fn Reader.unary(edit self) -> Size fails ReadError {
   var one_at = @at
   while one_at < @end {
     zeros = @bits.window(one_at).leading_zeros()

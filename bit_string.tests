@@ -70,7 +70,7 @@ test "a reader takes fields in order" {
   bits = try Bits.parse("10110001")
   var reader = bits.reader()
   expect reader.bit() and reader.unsigned(3) == 3 and reader.peek(6) == 0b0001_00
-  expect reader.unsigned(5) fails OutOfBits {}
+  expect reader.unsigned(5) fails :out_of_bits
   expect reader.unary() == 3 and reader.position() == 8
 }
 
@@ -95,17 +95,17 @@ test "a reader sees only its own part of a string" (reads: List<Read>, start: u8
         expect reader.unsigned(width) == number_in(rest[..width])
         taken = width
       }
-      :unsigned(width) => expect reader.unsigned(width) fails OutOfBits {}
+      :unsigned(width) => expect reader.unsigned(width) fails :out_of_bits
       :skip(count) if count <= rest.size => {
         reader.skip(count)
         taken = count
       }
-      :skip(count) => expect reader.skip(count) fails OutOfBits {}
+      :skip(count) => expect reader.skip(count) fails :out_of_bits
       :unary => if rest.find('1') is some(zeros) {
         expect reader.unary() == zeros
         taken = zeros + 1
       } else {
-        expect reader.unary() fails OutOfBits {}
+        expect reader.unary() fails :out_of_bits
       }
     }
 
@@ -118,5 +118,14 @@ test "a run of zeros can span words, and needs its closing 1" {
   bits = try Bits.parse("1" + "0".repeat(zeros) + "1")
   var whole = bits.reader_between(1, bits.size), cut = bits.reader_between(1, bits.size - 1)
   expect whole.unary() == zeros
-  expect cut.unary() fails OutOfBits {}
+  expect cut.unary() fails :out_of_bits
+}
+
+test "an impossible width or count fails, and doesn't move the reader" {
+  bits = try Bits.parse("1".repeat(100))
+  var reader = bits.reader()
+  expect reader.unsigned(64) fails :invalid
+  expect reader.unsigned(-1) fails :invalid
+  expect reader.skip(-1) fails :invalid
+  expect reader.position() == 0 and reader.unsigned(63) == Int.max_value()
 }

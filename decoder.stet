@@ -31,13 +31,13 @@ NoSuchSlot is Shown {
 // damaged slot that looks full may really have held part of it.
 //
 // `read_item` says whether an item is complete. It gets the item's index and a reader at its first
-// bit. It reads to the item's end and returns, or lets the reader's failure pass if the bits run
-// out first. Damage can give it any bits at all, and if they're invalid it should just return. It's
-// called up to three times for each item, and in no particular order of items.
+// bit. It reads to the item's end and returns, or fails if the bits run out first or are invalid.
+// Damage can give it any bits at all. It's called up to three times for each item, and in no
+// particular order of items.
 pub fn decode(
   slots: Slots,
   damaged: [Int],
-  read_item: fn(Size, edit Reader) fails OutOfBits,
+  read_item: fn(Size, edit Reader) fails ReadError,
 ) -> List<Item> fails NoSuchSlot {
   claim fails == damaged.any(index => index < 0 or index >= slots.count)
   claim if succeeds { result.size == slots.count }
@@ -94,7 +94,7 @@ pub fn decode(
 fn item_size(
   index: Size,
   take reader: Reader,
-  read_item: fn(Size, edit Reader) fails OutOfBits,
+  read_item: fn(Size, edit Reader) fails ReadError,
 ) -> Size? {
   read_item(index, edit reader) catch _ { return none }
   reader.position()
@@ -120,7 +120,7 @@ fn Spare.measure(
   self,
   index: Size,
   too_few: Size,
-  read_item: fn(Size, edit Reader) fails OutOfBits,
+  read_item: fn(Size, edit Reader) fails ReadError,
 ) -> Size? {
   size = try item_size(index, @bits.reader_between(@start, @bits.size), read_item)
   if size > too_few { size } else { none }

@@ -14,7 +14,7 @@ import ./offsets { Visit }
 
 pub type Bits = bit_string.Bits
 pub type Reader = bit_string.Reader
-pub type OutOfBits = bit_string.OutOfBits
+pub type ReadError = bit_string.ReadError
 pub type Width = bit_string.Width
 
 // Equal slots, laid end to end. The slot size is in bits.

@@ -238,3 +238,10 @@ test "every way to damage one slot of a few small items is contained" {
     }
   }
 }
+
+// A lost packet's zeros look like the start of an Elias gamma code that's too wide for a number.
+test "an item with an invalid code never ends, and spares the others" {
+  slots = slots_of(["0".repeat(70) + "1".repeat(80), "1".repeat(150)])
+  decoded = decode(slots, [], (_, edit reader) => { _ = reader.unsigned(reader.unary()) })
+  expect decoded[0] is :unfinished(_) and decoded[1] == :intact(bits_of("1"))
+}
