@@ -13,3 +13,11 @@
 5. If I list every damaged slot, no wrong bit is passed off as right.
 6. An item is only reported if it read or passed over a slot that I listed.
 7. No damage makes the decoder crash, hang or give up on the other items.
+
+## Other rules
+- No items make no slots, and items that are all empty make slots of size 0.
+- An item whose own slot is listed as damaged is always suspect, even if it's empty.
+- The list of damaged slots may be in any order, and may repeat a slot.
+- The padding in the last byte is ignored when slots are read.
+- An item that never ends takes all the spare room that it reaches, so the items that pass over its slot don't end either.
+- If the user's function ends an item within bits that it had called too few, the item counts as not complete.

@@ -1,2 +1,90 @@
 # erec
 Fits self-ending bit strings into equal slots by tucking overflow into other slots' spare room, so every item starts at a known place with no index.
+
+When variable-length items are joined end to end, one error hides where all the later ones start. Here each item starts its own slot, and the excess of long items goes in the leftovers of short ones. That costs less than one bit of padding for each item. The method is Redmill and Kingsbury's error-resilient entropy code (EREC).
+
+## Using it
+Add this folder to your project with `stet add DIR codecs/erec`.
+
+```stet
+import codecs/erec { Bits, Reader, Slots }
+
+// An item has to say where it ends. This one is a 4-bit count, and then that many letters.
+fn write_word(word: Str) -> Bits {
+  var bits = Bits.new()
+  bits.put(word.size, 4)
+  for letter in word.bytes { bits.put(letter, 8) }
+  bits
+}
+
+fn read_word(edit reader: Reader) -> Text {
+  var letters = List<u8>()
+  for _ in 0..reader.unsigned(4) { letters.push(u8(reader.unsigned(8))) }
+  letters.utf8_lossy()
+}
+
+fn main() {
+  sent = erec.encode(["a", "heron", "ate", "my", "sandwich"].map(word => write_word(word)))
+  var bytes = sent.to_bytes()
+  bytes[5] ^= 0xff  // This damages slot 1, which is bits 35 to 69.
+
+  received = Slots.of_bytes(bytes, sent.count, sent.slot_size)
+  for item in erec.decode(received, [1], (_, edit reader) => { _ = read_word(edit reader) }) {
+    match item {
+      :intact(bits) => {
+        var reader = bits.reader()
+        Console.print(read_word(edit reader))
+      }
+      :suspect(suspect) => Console.print("(only {suspect.trusted_size} bits are sure)")
+      :unfinished(_) => Console.print("(never ended)")
+    }
+  }
+}
+```
+It prints `a`, `(only 0 bits are sure)`, `ate`, `my` and `sandwich`.
+
+| Call | What it does |
+|-|-|
+| `encode(items)` | Returns the `Slots` for a list of `Bits`. |
+| `decode(slots, damaged, read_item)` | Returns an `Item` for each slot. `damaged` lists the slots that you know or fear are wrong. |
+| `Slots` | Has `count`, `slot_size` in bits, `slot(index)`, `to_bytes()` and `Slots.of_bytes(bytes, count, slot_size)`. |
+| `Bits` | Is made by `new()`, `parse("0110")` or `of_bytes(bytes, size)`. It has `push`, `put`, `extend`, `size`, `bit`, `slice`, `to_bytes` and `reader`. |
+| `Reader` | Has `bit()`, `unsigned(width)`, `unary()`, `peek(width)`, `skip(count)` and `position()`. |
+
+**`read_item` says whether an item is complete.** It gets the item's index and a reader. It reads to the item's end and returns, or fails with a `ReadError`, as the reader does when its bits run out. For a bad code, write `fail erec.ReadError.invalid`. Where it stops must depend only on the index and the item's own bits, since it's called up to three times for an item, and in no particular order of items.
+
+| An `Item` is | When |
+|-|-|
+| `:intact(bits)` | It ended, and didn't read or pass over a slot that you listed. |
+| `:suspect(suspect)` | It read or passed over one. The first `suspect.trusted_size` of `suspect.bits` came before that. |
+| `:unfinished(bits)` | It met no listed slot, but never ended. There's damage that you didn't list, or `read_item` doesn't match the items. |
+
+`item.bits()` gives the bits in any of these cases.
+
+**The package doesn't detect damage.** Use a checksum for each slot, or list the slots of a lost packet and put zeros in their place. Damage that you don't list still spares every item that fits its own undamaged slot, but it can leave a wrong item marked `:intact`.
+
+**Send the count and the slot size safely,** as the bytes don't hold them. If they come from a stranger, limit the count, since any number of empty slots fits in no bytes.
+
+demo/main.stet damages a picture with and without slots. Build it with `stet build demo/main.stet -o tmp/demo`, and run tmp/demo.
+
+## The format
+For `n` items there are `n` slots, laid end to end with the first bit highest in its byte. In stage `t`, from 0 to `n - 1`, item `i` puts as much of its remainder as fits in slot `(i + t * stride) % n`, after what's already there. The stride is the first number from `(n * 0x9e3779b97f4a7c15) >> 64`, about `0.618 * n`, that shares no factor with `n`. Unused room is zeros.
+
+Both directions get the stages' result in time that's linear in the items and their bits. A million items of about 48 bits took about 50 ms each way, and one bad slot among them made 21 suspect.
+
+## What's proved
+- `encode` makes one slot for each item, of the smallest equal size that holds the total.
+- `to_bytes` returns the fewest bytes that hold the slots, and `Slots.of_bytes` accepts exactly that many.
+- The stride shares no factor with the number of slots.
+- `decode` fails only if a listed slot doesn't exist, and otherwise returns one item for each slot. This is proved only as the demo and the large test call it, with their `read_item` functions.
+
+The proofs are about calls that return, and don't say which bits go where.
+
+## What's only tested
+- Every item begins at the start of its own slot, and undamaged data decodes exactly.
+- An item that fits its own slot is unaffected by damage to other slots.
+- If every damaged slot is listed, each intact item and each trusted bit is right.
+- The layout, the decoded bits and the report match a plain model that runs the stages bit by bit. That's tried on generated cases, and on every filling of a few small slots.
+- Arbitrary bits don't crash the decoder, and a million items in awkward shapes don't stall it (test/large.stet).
+
+Indexes and arithmetic that aren't proved are checked at run time. So is a caller's mistake, such as a number that's too large for the width given to `put`, which panics.
