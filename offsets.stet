@@ -47,6 +47,8 @@ fn Backward.before(self, index: Size) -> Size {
 
 pub Backward is Iterator {
   fn next(edit self) -> Visit? {
+    claim result is none or @left < old @left  // So a loop over it ends.
+
     if @left == 0 { return none }
     @left -= 1
     @index = @before(@index)
