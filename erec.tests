@@ -1,18 +1,10 @@
 import random
+import ./codes { Code, random_digits }
 import ./model
 
 fn bits_of(digits: Str) -> Bits { Bits.parse(digits) else panic("not digits: {digits}") }
 
 fn Slots.digits(self) -> List<Text> { List.filled_by(@count, index => "{@slot(index)}") }
-
-fn random_digits(edit rng: random.Rng, size: Size) -> Text {
-  var digits = ""
-  for _ in 0..size {
-    digits.push(if rng.below(2) == 1 { '1' } else { '0' })
-  }
-
-  digits
-}
 
 test "the format, worked by hand" {
   // The 19 bits need five slots of 4, and the offsets are 0, 3, 1, 4 and 2. In stage 1, item 0 puts
@@ -71,30 +63,22 @@ test "bytes of the wrong size are refused" {
     == "2 bytes is the wrong size for 5 slots of 4 bits"
 }
 
-// The tests' items are some zeros, a 1, and then `scale` bits of any kind for each of the zeros.
-fn random_item(edit rng: random.Rng, zeros: Size, scale: Size) -> Text {
-  "0".repeat(zeros) + "1" + random_digits(edit rng, scale * zeros)
-}
-
-fn skip_item(edit reader: Reader, scale: Size) { reader.skip(scale * reader.unary()) }
-
-fn is_whole_item(digits: Str, scale: Size) -> Bool {
-  digits.find('1') is some(zeros) and digits.size == zeros + 1 + scale * zeros
-}
-
 fn slots_of(digits: [Text]) -> Slots {
   Slots.of_bytes(bits_of(digits.join("")).to_bytes(), digits.size, digits.first()?.size else 0)
 }
 
-type Zeros = Int where 0 <= it <= 12
-type Scale = Int where 0 <= it <= 20
+type Length = Int where 0 <= it <= 12
 
-test "undamaged data decodes exactly" (shape: List<Zeros>, scale: Scale, seed: Int) {
+fn random_items(edit rng: random.Rng, shape: [Length], code: Code) -> List<Text> {
+  List.filled_by(shape.size, index => code.random_item(edit rng, index, shape[index]))
+}
+
+test "undamaged data decodes exactly" (shape: List<Length>, code: Code, seed: Int) {
   var rng = random.new(seed)
-  items = shape.map(zeros => bits_of(random_item(edit rng, zeros, scale)))
+  items = random_items(edit rng, shape, code).map(item => bits_of(item))
   sent = encode(items)
   received = Slots.of_bytes(sent.to_bytes(), sent.count, sent.slot_size)
-  decoded = decode(received, [], (_, edit reader) => skip_item(edit reader, scale))
+  decoded = decode(received, [], (index, edit reader) => code.read_item(index, edit reader))
   expect decoded == items.map(item => Item.intact(item))
 }
 
@@ -110,12 +94,12 @@ test "each item can have a code of its own, and can be empty" (sizes: List<u8>, 
   expect calls.all(count => count <= 3)
 }
 
-fn decode_digits(digits: [Text], damaged: [Int], scale: Size) -> List<Item> {
-  decode(slots_of(digits), damaged, (_, edit reader) => skip_item(edit reader, scale))
+fn decode_digits(digits: [Text], damaged: [Int], code: Code) -> List<Item> {
+  decode(slots_of(digits), damaged, (index, edit reader) => code.read_item(index, edit reader))
 }
 
-fn expect_staged_reading(digits: [Text], damaged: [Int], scale: Size) {
-  found = model.staged_decode(digits, damaged, (_, item) => is_whole_item(item, scale))
+fn expect_staged_reading(digits: [Text], damaged: [Int], code: Code) {
+  found = model.staged_decode(digits, damaged, (index, item) => code.is_whole_item(index, item))
   expected = found.map(item => {
     bits = bits_of(item.digits)
     match item.size_at_damage {
@@ -125,7 +109,7 @@ fn expect_staged_reading(digits: [Text], damaged: [Int], scale: Size) {
     }
   })
 
-  expect decode_digits(digits, damaged, scale) == expected
+  expect decode_digits(digits, damaged, code) == expected
 }
 
 type Count = Int where 0 <= it <= 30
@@ -133,13 +117,13 @@ type Count = Int where 0 <= it <= 30
 test "any bits at all are read and reported as the stages say" (
   count: Count,
   slot_size: u8,
-  scale: Scale,
+  code: Code,
   seed: Int,
 ) {
   var rng = random.new(seed)
   digits = List.filled_by(count, _ => random_digits(edit rng, slot_size % 80))
   for damaged_count in 0..=min(count, 3) {
-    expect_staged_reading(digits, List.filled_by(damaged_count, _ => rng.below(count)), scale)
+    expect_staged_reading(digits, List.filled_by(damaged_count, _ => rng.below(count)), code)
   }
 }
 
@@ -153,10 +137,11 @@ fn every_filling(count: Size, slot_size: Size) -> List<List<Text>> {
 
 test "every filling of a few small slots is read and reported as the stages say" {
   (count, slot_size) = each((1, 4), (2, 4), (3, 3), (5, 2))
+  code = each(Code.counted(1), Code.symbols, Code.by_index)
   for digits in every_filling(count, slot_size) {
-    expect_staged_reading(digits, [], 1)
+    expect_staged_reading(digits, [], code)
     for first in 0..count {
-      for second in first..count { expect_staged_reading(digits, [second, first], 1) }
+      for second in first..count { expect_staged_reading(digits, [second, first], code) }
     }
   }
 }
@@ -173,7 +158,7 @@ test "a function that changes its answer gets no item from it" {
 
 test "an item that passes over a damaged slot is reported, though it took nothing from it" {
   // Item 0 fills its slot, finds slot 1 full, and ends in slot 2.
-  expect decode_digits(["001", "010", "111"], [1], 1) == [
+  expect decode_digits(["001", "010", "111"], [1], :counted(1)) == [
     :suspect(Suspect { bits: bits_of("00111"), trusted_size: 3 }),
     :suspect(Suspect { bits: bits_of("010"), trusted_size: 0 }),
     :intact(bits_of("1")),
@@ -182,13 +167,13 @@ test "an item that passes over a damaged slot is reported, though it took nothin
 
 test "a damaged slot has to exist" {
   index = each(-1, 2, Int.max_value())
-  expect decode_digits(["1", "1"], [0, index], 1) fails NoSuchSlot { index }
+  expect decode_digits(["1", "1"], [0, index], :counted(1)) fails NoSuchSlot { index }
 }
 
 // Checks what a user relies on against the items that were sent, with no use of the model.
-fn expect_damage_contained(items: [Text], received: [Text], damaged: [Int], scale: Size) {
-  listed = decode_digits(received, damaged, scale)
-  unlisted = decode_digits(received, [], scale)
+fn expect_damage_contained(items: [Text], received: [Text], damaged: [Int], code: Code) {
+  listed = decode_digits(received, damaged, code)
+  unlisted = decode_digits(received, [], code)
   for index, item in items {
     match listed[index] {
       :intact(bits) => expect "{bits}" == item
@@ -204,12 +189,12 @@ fn expect_damage_contained(items: [Text], received: [Text], damaged: [Int], scal
 }
 
 test "damage spares the items that fit, and no wrong bit is passed off as right" (
-  shape: List<Zeros>,
-  scale: Scale,
+  shape: List<Length>,
+  code: Code,
   seed: Int,
 ) {
   var rng = random.new(seed)
-  items = shape.map(zeros => random_item(edit rng, zeros, scale))
+  items = random_items(edit rng, shape, code)
   sent = encode(items.map(item => bits_of(item)))
   var received = sent.digits(), damaged = List<Int>()
   for _ in 0..min(items.size, 4) {
@@ -221,7 +206,7 @@ test "damage spares the items that fit, and no wrong bit is passed off as right"
       else => random_digits(edit rng, sent.slot_size)
     }
 
-    expect_damage_contained(items, received, damaged, scale)
+    expect_damage_contained(items, received, damaged, code)
   }
 }
 
@@ -233,7 +218,7 @@ test "every way to damage one slot of a few small items is contained" {
       for filling in every_filling(1, sent.slot_size) {
         var received = sent.digits()
         received[slot] = filling[0]
-        expect_damage_contained(items, received, [slot], 1)
+        expect_damage_contained(items, received, [slot], :counted(1))
       }
     }
   }
@@ -244,4 +229,33 @@ test "an item with an invalid code never ends, and spares the others" {
   slots = slots_of(["0".repeat(70) + "1".repeat(80), "1".repeat(150)])
   decoded = decode(slots, [], (_, edit reader) => { _ = reader.unsigned(reader.unary()) })
   expect decoded[0] is :unfinished(_) and decoded[1] == :intact(bits_of("1"))
+}
+
+test "a symbol is looked up across the edges of a slot and of borrowed room" {
+  // The 1101 in item 0 is cut after 11, which looks invalid until slot 1 lends its room. The end
+  // symbol then starts in slot 1 and ends in slot 2.
+  items = ["0000" + "1101" + "100", "100", "100"].map(item => bits_of(item))
+  digits = encode(items).digits()
+  expect digits == ["000011", "100011", "100000"]
+  expect decode_digits(digits, [], :symbols) == items.map(item => Item.intact(item))
+}
+
+test "an item that the user's function calls invalid takes all the room that it reaches" {
+  expect decode_digits(["11000", "10011", "01001"], [], :symbols) == [
+    :unfinished(bits_of("11000" + "11" + "1")),
+    :intact(bits_of("100")),
+    :intact(bits_of("0100")),
+  ]
+}
+
+test "an item in its own slot can't peek into the next" {
+  var seen = List<Int>()
+  _ = decode(slots_of(["101", "111"]), [], (_, edit reader) => seen.push(reader.peek(6)))
+  expect seen.sorted() == [0b101_000, 0b111_000]
+}
+
+test "an empty item is suspect if its own slot is listed, and otherwise intact" {
+  slot = each("", "101")
+  expect decode_digits([slot, slot], [0], :fixed(0))
+    == [:suspect(Suspect { bits: Bits.new(), trusted_size: 0 }), :intact(Bits.new())]
 }
