@@ -1,5 +1,7 @@
 // Strings of bits. Wherever bits meet a number or a byte, the first bit is the highest.
 
+part proofs/bit_string
+
 // How many bits are written or read as one number, which has to fit in an Int.
 pub type Width = Int where 0 <= it <= 63
 
@@ -7,6 +9,47 @@ pub type Width = Int where 0 <= it <= 63
 // bits needs no allocation. Its unused low bits are zero, so equal strings have equal fields.
 pub type Bits { words: List<u64>, tail: u64, pub readonly size: Size }
   claim @words.size == @size / 64
+  claim every at in @size % 64..64 { not word_bit(@tail, at) }
+
+// The string as a list, which is how claims describe it. It's what `bit` reads.
+pub spec fn Bits.digits(self) -> [Bool] {
+  opaque
+
+  claim result.size == @size
+  claim every at in 0..@size { result[at] == @is_set(at) }
+
+  range_list(0, @size).map(at => @is_set(at))
+}
+
+// `==` compares two strings' digits, and nothing else.
+pub proof fn equal_digits_are_equal_bits(a: Bits, b: Bits) {
+  claim (a == b) == (a.digits() == b.digits())
+
+  if a.digits() == b.digits() { same_digits_give_same_words(a, b) }
+}
+
+// The lowest `width` bits of a number, with the highest of them first.
+pub spec fn binary(number: Int, width: Int) -> [Bool] {
+  range_list(0, width).map(at => number_bit(number, width - 1 - at))
+}
+
+spec fn number_bit(number: Int, place: Int) -> Bool { place >= 0 and (number >> place) & 1 == 1 }
+
+// Whether a 1 is stored at a position, which may be past the end.
+spec fn Bits.is_set(self, at: Int) -> Bool {
+  if 0 <= at < 64 * @words.size {
+    word_bit(@words[at / 64], at % 64)
+  } else {
+    word_bit(@tail, at - 64 * @words.size)
+  }
+}
+
+// A word's bit, counting from the highest. There are zeros on both sides of it.
+spec fn word_bit(word: u64, at: Int) -> Bool {
+  opaque
+
+  0 <= at < 64 and (word >> (63 - at)) & 1 == 1
+}
 
 Bits is Equal
 
@@ -21,18 +64,28 @@ Bits is Shown {
   }
 }
 
-pub fn Bits.new() -> Bits { Bits { words: [], tail: 0, size: 0 } }
+pub fn Bits.new() -> Bits {
+  claim result.size == 0
+
+  Bits { words: [], tail: 0, size: 0 }
+}
 
 internal fn Bits.zeros(size: Size) -> Bits {
   claim result.size == size
+  claim every digit in result.digits() { not digit }
 
   Bits { words: List.filled(size / 64, u64(0)), tail: 0, size }
 }
 
 // Reads text such as "0110". Returns none if it has any other character.
 pub fn Bits.parse(text: Str) -> Bits? {
+  claim (result is none) == text.bytes.any(digit => digit is not ('0' | '1'))
+  claim if result is some(bits) { bits.digits() == text.bytes.map(digit => digit == '1') }
+
   var bits = Bits.new()
-  for digit in text.bytes {
+  for at, digit in text.bytes {
+    invariant bits.digits() == text.bytes[..at].map(each => each == '1')
+
     if digit is not ('0' | '1') { return none }
     bits.push(digit == '1')
   }
@@ -63,6 +116,7 @@ pub fn Bits.to_bytes(self) -> List<u8> {
 
 pub fn Bits.bit(self, at: Int) -> Bool {
   require 0 <= at < @size
+  claim result == @digits()[at]
 
   @window(at) >> 63 == 1
 }
@@ -71,6 +125,7 @@ pub fn Bits.bit(self, at: Int) -> Bool {
 pub fn Bits.slice(self, start: Int, end: Int) -> Bits {
   require 0 <= start <= end <= @size
   claim result.size == end - start
+  claim result.digits() == @digits()[start..end]
 
   size = end - start
   Bits {
@@ -80,32 +135,62 @@ pub fn Bits.slice(self, start: Int, end: Int) -> Bits {
   }
 }
 
-pub fn Bits.push(edit self, bit: Bool) { @put(Int(bit), 1) }
+pub fn Bits.push(edit self, bit: Bool) {
+  claim @digits() == (old self).digits() + [bit]
+
+  @put(Int(bit), 1)
+}
 
 // Appends a number as exactly `width` bits.
 pub fn Bits.put(edit self, number: Int, width: Width) {
   require number >= 0, number >> width == 0
+  claim @digits() == (old self).digits() + binary(number, width)
 
-  @append_word((u64(number) << 1) <<% (63 - width), width)
+  @append_word(as_word(number, width), width)
 }
 
 pub fn Bits.extend(edit self, other: Bits) {
-  for word in other.words { @append_word(word, 64) }
+  claim @digits() == (old self).digits() + other.digits()
+
+  for index, word in other.words {
+    invariant @size == old @size + 64 * index
+    invariant every at in 0..@size {
+      @is_set(at)
+        == if at < old @size { (old self).is_set(at) } else { other.is_set(at - old @size) }
+    }
+
+    @append_word(word, 64)
+  }
+
   @append_word(other.tail, other.size % 64)
 }
 
 // Replaces the bits from `at` on with those of `source` from `start` up to `end`.
 internal fn Bits.overwrite(edit self, at: Size, source: Bits, start: Size, end: Size) {
   require start <= end <= source.size, at + (end - start) <= @size
+  claim @size == old @size
+  claim every i in 0..@size {
+    @digits()[i]
+      == if at <= i < at + (end - start) {
+        source.digits()[start + i - at]
+      } else {
+        (old self).digits()[i]
+      }
+  }
 
   var done = 0
   while done < end - start {
+    invariant 0 <= done <= end - start
+    invariant every i in 0..@size {
+      @is_set(i)
+        == if at <= i < at + done { source.is_set(start + i - at) } else { (old self).is_set(i) }
+    }
+
     index = (at + done) / 64
     shift = (at + done) % 64
     count = min(end - start - done, 64 - shift)
-    mask = (u64.max_value() <<% (64 - count)) >> shift
     edit word = if index < @words.size { @words[index] } else { @tail }
-    word = (word & ~mask) | ((source.window(start + done) >> shift) & mask)
+    word = spliced(word, shift, source.window(start + done), count)
     done += count
   }
 }
@@ -125,8 +210,15 @@ internal fn Bits.reader_between(self, start: Int, end: Int) -> Reader {
 // Appends the first `count` bits of a word whose other bits are zero.
 inline fn Bits.append_word(edit self, word: u64, count: Int) {
   require 0 <= count <= 64
+  proved require every at in count..64 { not word_bit(word, at) }
+  claim @size == old @size + count
+  claim every at in 0..@size {
+    @is_set(at)
+      == if at < old @size { (old self).is_set(at) } else { word_bit(word, at - old @size) }
+  }
 
   used = @size % 64
+  proof word_splits(@tail, word, used)
   @tail |= word >> used
   if used + count >= 64 {
     @words.push(@tail)
@@ -138,6 +230,8 @@ inline fn Bits.append_word(edit self, word: u64, count: Int) {
 
 // Returns the 64 bits that start at a position, reading zeros past the end.
 inline fn Bits.window(self, at: Size) -> u64 {
+  claim every i in 0..64 { word_bit(result, i) == @is_set(at + i) }
+
   shift = at % 64
   (@word(at / 64) <<% shift) | ((@word(at / 64 + 1) >> 1) >> (63 - shift))
 }
@@ -147,7 +241,31 @@ inline fn Bits.word(self, index: Size) -> u64 {
 }
 
 // Keeps the highest `count` bits of a word, and clears the rest.
-inline fn first_bits(word: u64, count: Width) -> u64 { word & ~(u64.max_value() >> count) }
+inline fn first_bits(word: u64, count: Width) -> u64 {
+  claim every at in 0..64 { word_bit(result, at) == (at < count and word_bit(word, at)) }
+
+  word & ~(u64.max_value() >> count)
+}
+
+// Returns a word whose highest `width` bits are a number.
+inline fn as_word(number: Int, width: Width) -> u64 {
+  require number >= 0, number >> width == 0
+  claim every at in 0..64 { word_bit(result, at) == number_bit(number, width - 1 - at) }
+
+  (u64(number) << 1) <<% (63 - width)
+}
+
+// Replaces `count` bits of a word, from `at` on, with the first bits of `source`.
+inline fn spliced(word: u64, at: Width, source: u64, count: Int) -> u64 {
+  require 1 <= count <= 64 - at
+  claim every i in 0..64 {
+    word_bit(result, i)
+      == if at <= i < at + count { word_bit(source, i - at) } else { word_bit(word, i) }
+  }
+
+  mask = (u64.max_value() <<% (64 - count)) >> at
+  (word & ~mask) | ((source >> at) & mask)
+}
 
 // Reads a string of bits from front to back. A read that needs more bits than are left fails, and
 // doesn't move the reader.
