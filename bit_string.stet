@@ -35,6 +35,22 @@ pub spec fn binary(number: Int, width: Int) -> [Bool] {
 
 spec fn number_bit(number: Int, place: Int) -> Bool { place >= 0 and (number >> place) & 1 == 1 }
 
+// Each byte's bits in turn, with the highest first.
+pub spec fn digits_of_bytes(bytes: [u8]) -> [Bool] {
+  opaque
+
+  claim result.size == 8 * bytes.size
+  claim every at in 0..result.size { result[at] == byte_bit(bytes[at / 8], at % 8) }
+
+  range_list(0, 8 * bytes.size).map(at => byte_bit(bytes[at / 8], at % 8))
+}
+
+spec fn byte_bit(byte: u8, at: Int) -> Bool {
+  opaque
+
+  0 <= at < 8 and (byte >> (7 - at)) & 1 == 1
+}
+
 // Whether a 1 is stored at a position, which may be past the end.
 spec fn Bits.is_set(self, at: Int) -> Bool {
   if 0 <= at < 64 * @words.size {
@@ -97,20 +113,53 @@ pub fn Bits.parse(text: Str) -> Bits? {
 pub fn Bits.of_bytes(bytes: [u8], size: Size) -> Bits? {
   claim (result is none) == (size > 8 * bytes.size)
   claim if result is some(bits) { bits.size == size }
+  claim if result is some(bits) { bits.digits() == digits_of_bytes(bytes)[..size] }
 
   if size > 8 * bytes.size { return none }
   words = List.filled_by(size / 64, i => bytes.load_be64(8 * i))
   rest = bytes[8 * words.size..size.ceil_div(8)]
   var last = [u8(0); 8]
   last[..rest.size].copy_from(rest)
+  prove every at in 0..64 * words.size {
+    word_bit(words[at / 64], at % 64) == byte_bit(bytes[at / 8], at % 8)
+  } by {
+    bit_of_load(bytes, at)
+  }
+
+  prove every at in 64 * words.size..size {
+    word_bit(last.load_be64(0), at - 64 * words.size) == byte_bit(bytes[at / 8], at % 8)
+  } by {
+    bit_of_load(last, at - 64 * words.size)
+  }
+
   Bits { words, tail: first_bits(last.load_be64(0), size % 64), size }
 }
 
 // Returns the bits as bytes, with zeros to fill the last one.
 pub fn Bits.to_bytes(self) -> List<u8> {
+  claim result.size == @size.ceil_div(8)
+  claim every at, digit in digits_of_bytes(result) { digit == (at < @size and @digits()[at]) }
+
   var bytes = List<u8>()
-  for word in @words { bytes.put_be64(word) }
+  for index, word in @words {
+    invariant bytes.size == 8 * index
+    invariant every at in 0..64 * index { byte_bit(bytes[at / 8], at % 8) == @is_set(at) }
+
+    bytes.put_be64(word)
+    prove every at in 64 * index..64 * index + 64 {
+      byte_bit(bytes[at / 8], at % 8) == @is_set(at)
+    } by {
+      bit_of_load(bytes, at)
+    }
+  }
+
   bytes.extend(@tail.be_bytes()[..(@size % 64).ceil_div(8)])
+  prove every at in 64 * @words.size..8 * bytes.size {
+    byte_bit(bytes[at / 8], at % 8) == @is_set(at)
+  } by {
+    bit_of_bytes(@tail, at - 64 * @words.size)
+  }
+
   bytes
 }
 

@@ -9,7 +9,7 @@ pub module
 
 part encoder, decoder
 
-import ./bit_string
+import ./bit_string { digits_of_bytes }
 import ./offsets { Visit }
 
 pub type Bits = bit_string.Bits
@@ -23,9 +23,28 @@ pub type Slots { pub readonly count: Size, pub readonly slot_size: Size, bits: B
 
 Slots is Equal
 
+// The bits of all the slots, for claims.
+pub spec fn Slots.digits(self) -> [Bool] { @bits.digits() }
+
+pub proof fn equal_digits_are_equal_slots(a: Slots, b: Slots) {
+  require a.count == b.count, a.slot_size == b.slot_size
+  claim (a == b) == (a.digits() == b.digits())
+
+  bit_string.equal_digits_are_equal_bits(a.bits, b.bits)
+}
+
+// The bits of one slot, for claims.
+pub spec fn Slots.slot_digits(self, index: Int) -> [Bool] {
+  require 0 <= index < @count
+  claim result.size == @slot_size
+
+  @digits()[index * @slot_size..(index + 1) * @slot_size]
+}
+
 // Returns a copy of one slot, as for a checksum or a packet of its own.
 pub fn Slots.slot(self, index: Int) -> Bits {
   require 0 <= index < @count
+  claim result.digits() == @slot_digits(index)
 
   @bits.slice(index * @slot_size, (index + 1) * @slot_size)
 }
@@ -34,6 +53,7 @@ pub fn Slots.slot(self, index: Int) -> Bits {
 // the slot size aren't included, so send those by some way that's safe from damage.
 pub fn Slots.to_bytes(self) -> List<u8> {
   claim result.size == (@count * @slot_size).ceil_div(8)
+  claim digits_of_bytes(result)[..@count * @slot_size] == @digits()
 
   @bits.to_bytes()
 }
@@ -52,6 +72,9 @@ WrongSize is Shown {
 pub fn Slots.of_bytes(bytes: [u8], count: Size, slot_size: Size) -> Slots fails WrongSize {
   claim fails == (bytes.size != (count * slot_size).ceil_div(8))
   claim if succeeds { result.count == count and result.slot_size == slot_size }
+  claim if succeeds {
+    result.digits() == digits_of_bytes(bytes)[..count * slot_size]
+  }
 
   if count.checked_mul(slot_size) is some(size) and size.ceil_div(8) == bytes.size {
     bits = Bits.of_bytes(bytes, size) else panic("the bytes were just measured")

@@ -4,14 +4,14 @@ import ./model
 
 fn bits_of(digits: Str) -> Bits { Bits.parse(digits) else panic("not digits: {digits}") }
 
-fn Slots.digits(self) -> List<Text> { List.filled_by(@count, index => "{@slot(index)}") }
+fn Slots.texts(self) -> List<Text> { List.filled_by(@count, index => "{@slot(index)}") }
 
 test "the format, worked by hand" {
   // The 19 bits need five slots of 4, and the offsets are 0, 3, 1, 4 and 2. In stage 1, item 0 puts
   // 10 in slot 3, while item 2 finds slot 0 full. In stage 2, item 0 puts 1 in slot 1, and item 2
   // finds slot 3 full. In stage 3, item 2 fills slot 1 with 0, and in stage 4 it ends in slot 4.
   items = ["1111101", "00", "101001", "01", "10"]
-  expect encode(items.map(item => bits_of(item))).digits()
+  expect encode(items.map(item => bits_of(item))).texts()
     == ["1111", "0010", "1010", "0110", "1010"]
 }
 
@@ -25,7 +25,7 @@ fn expect_staged_layout(sizes: [Int], seed: Int) {
   var rng = random.new(seed)
   items = sizes.map(size => random_digits(edit rng, size))
   slots = encode(items.map(item => bits_of(item)))
-  expect slots.digits() == model.staged_encode(items)
+  expect slots.texts() == model.staged_encode(items)
   for index, item in items {
     expect "{slots.slot(index)}".starts_with(item.first_bytes(slots.slot_size))
   }
@@ -196,7 +196,7 @@ test "damage spares the items that fit, and no wrong bit is passed off as right"
   var rng = random.new(seed)
   items = random_items(edit rng, shape, code)
   sent = encode(items.map(item => bits_of(item)))
-  var received = sent.digits(), damaged = List<Int>()
+  var received = sent.texts(), damaged = List<Int>()
   for _ in 0..min(items.size, 4) {
     slot = rng.below(items.size)
     damaged.push(slot)
@@ -216,7 +216,7 @@ test "every way to damage one slot of a few small items is contained" {
     sent = encode(items.map(item => bits_of(item)))
     for slot in 0..5 {
       for filling in every_filling(1, sent.slot_size) {
-        var received = sent.digits()
+        var received = sent.texts()
         received[slot] = filling[0]
         expect_damage_contained(items, received, [slot], :counted(1))
       }
@@ -235,7 +235,7 @@ test "a symbol is looked up across the edges of a slot and of borrowed room" {
   // The 1101 in item 0 is cut after 11, which looks invalid until slot 1 lends its room. The end
   // symbol then starts in slot 1 and ends in slot 2.
   items = ["0000" + "1101" + "100", "100", "100"].map(item => bits_of(item))
-  digits = encode(items).digits()
+  digits = encode(items).texts()
   expect digits == ["000011", "100011", "100000"]
   expect decode_digits(digits, [], :symbols) == items.map(item => Item.intact(item))
 }

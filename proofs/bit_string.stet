@@ -42,6 +42,24 @@ proof fn word_splits(tail: u64, word: u64, used: Int) {
   }
 }
 
+proof fn bit_of_bytes(word: u64, at: Int) {
+  require 0 <= at < 64
+  claim byte_bit(word.be_bytes()[at / 8], at % 8) == word_bit(word, at) by { cases at / 8 }
+}
+
+proof fn bit_of_load(bytes: [u8], at: Int) {
+  require 0 <= at < 64 * (bytes.size / 8)
+  claim word_bit(bytes.load_be64(8 * (at / 64)), at % 64) == byte_bit(bytes[at / 8], at % 8)
+
+  byte_of_load(bytes, 8 * (at / 64), at % 64 / 8)
+  bit_of_bytes(bytes.load_be64(8 * (at / 64)), at % 64)
+}
+
+proof fn byte_of_load(bytes: [u8], start: Int, index: Int) {
+  require 0 <= start <= bytes.size - 8, 0 <= index < 8
+  claim bytes.load_be64(start).be_bytes()[index] == bytes[start + index] by { cases index }
+}
+
 proof fn same_bits_give_same_word(a: u64, b: u64) {
   require every at in 0..64 { word_bit(a, at) == word_bit(b, at) }
   claim a == b by bits
