@@ -247,11 +247,16 @@ internal fn Bits.overwrite(edit self, at: Size, source: Bits, start: Size, end: 
 // Hints that the bits at a position will be needed soon.
 internal inline fn Bits.prefetch(self, at: Size) { @words.prefetch(at / 64) }
 
-pub fn Bits.reader(self) -> Reader { @reader_between(0, @size) }
+pub fn Bits.reader(self) -> Reader {
+  claim result.rest() == @digits() and result.position() == 0
+
+  @reader_between(0, @size)
+}
 
 // Returns a reader that sees only the bits from `start` up to `end`.
 internal fn Bits.reader_between(self, start: Int, end: Int) -> Reader {
   require 0 <= start <= end <= @size
+  claim result.rest() == @digits()[start..end] and result.position() == 0
 
   Reader { bits: self, start, at: start, end }
 }
@@ -319,6 +324,19 @@ inline fn spliced(word: u64, at: Width, source: u64, count: Int) -> u64 {
 // Reads a string of bits from front to back. A read that needs more bits than are left fails, and
 // doesn't move the reader.
 pub type Reader { bits: read Bits, start: Size, at: Size, end: Size } where start <= at <= end
+  claim @end <= @bits.size
+
+// The bits that are left to read. Each read is claimed to depend on these alone, so a reader sees
+// nothing past its end.
+pub spec fn Reader.rest(self) -> [Bool] { @bits.digits()[@at..@end] }
+
+// Whether the reader is the same as an earlier one, but for being `count` bits further on.
+spec fn Reader.has_moved(self, earlier: Reader, count: Int) -> Bool {
+  @at == earlier.at + count
+    and @start == earlier.start
+    and @end == earlier.end
+    and @bits == earlier.bits
+}
 
 // Counts and widths often come from the bits themselves, which may be damaged. So an impossible one
 // fails with `invalid`, and doesn't panic. A user's own parser can fail with that too.
@@ -337,15 +355,53 @@ ReadError is Shown {
 pub fn Reader.position(self) -> Size { @at - @start }
 
 pub inline fn Reader.skip(edit self, count: Int) fails ReadError {
+  spec rest = (old self).rest()
+
+  claim if count < 0 {
+    fails :invalid
+  } else if count > rest.size {
+    fails :out_of_bits
+  } else {
+    succeeds
+  }
+
+  claim @has_moved(old self, if succeeds { count } else { 0 })
+
   if count < 0 { fail :invalid }
   if count > @end - @at { fail :out_of_bits }
   @at += count
 }
 
-pub inline fn Reader.bit(edit self) -> Bool fails ReadError { @unsigned(1) == 1 }
+pub inline fn Reader.bit(edit self) -> Bool fails ReadError {
+  claim if (old self).rest().first() is some(first) {
+    succeeds and result == first
+  } else {
+    fails :out_of_bits
+  }
+
+  claim @has_moved(old self, if succeeds { 1 } else { 0 })
+
+  @unsigned(1) == 1
+}
 
 // Reads from 0 to 63 bits as a number.
 pub inline fn Reader.unsigned(edit self, count: Int) -> Int fails ReadError {
+  spec rest = (old self).rest()
+
+  claim if count < 0 or count > 63 {
+    fails :invalid
+  } else if count > rest.size {
+    fails :out_of_bits
+  } else {
+    succeeds
+  }
+
+  claim if succeeds {
+    result >> count == 0 and binary(result, count) == rest[..count]
+  }
+
+  claim @has_moved(old self, if succeeds { count } else { 0 })
+
   width = Width.of(count) else fail :invalid
   window = @bits.window(@at)
   @skip(width)
@@ -354,8 +410,20 @@ pub inline fn Reader.unsigned(edit self, count: Int) -> Int fails ReadError {
 
 // Returns how many 0 bits come before the next 1 bit, and moves past them and that bit.
 pub inline fn Reader.unary(edit self) -> Size fails ReadError {
+  spec rest = (old self).rest()
+
+  claim if rest.has(true) { succeeds } else { fails :out_of_bits }
+  claim if succeeds {
+    result < rest.size and rest[result] and every at in 0..result { not rest[at] }
+  }
+
+  claim @has_moved(old self, if succeeds { result + 1 } else { 0 })
+
   var one_at = @at
   while one_at < @end {
+    invariant every at in @at..one_at { not @bits.is_set(at) }
+
+    proof leading_zeros_find_first_one(@bits.window(one_at))
     zeros = @bits.window(one_at).leading_zeros()
     one_at += zeros
     if zeros < 64 { break }
@@ -369,8 +437,16 @@ pub inline fn Reader.unary(edit self) -> Size fails ReadError {
 // Returns the next `width` bits as a number without moving past them, to look a code up in a table.
 // Zeros stand in for bits past the end, so follow it with `skip`, which fails if they were needed.
 pub inline fn Reader.peek(self, width: Width) -> Int {
+  claim result >> width == 0
+  claim every at, digit in binary(result, width) { digit == (@rest().get(at) else false) }
+
   as_number(first_bits(@bits.window(@at), min(width, @end - @at)), width)
 }
 
 // Returns the highest `width` bits of a word as a number.
-inline fn as_number(word: u64, width: Width) -> Int { Int((word >> 1) >> (63 - width)) }
+inline fn as_number(word: u64, width: Width) -> Int {
+  claim result >> width == 0
+  claim every at in 0..width { number_bit(result, width - 1 - at) == word_bit(word, at) }
+
+  Int((word >> 1) >> (63 - width))
+}

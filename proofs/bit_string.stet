@@ -42,6 +42,14 @@ proof fn word_splits(tail: u64, word: u64, used: Int) {
   }
 }
 
+proof fn leading_zeros_find_first_one(word: u64) {
+  claim every at in 0..64 {
+    if at < word.leading_zeros() { not word_bit(word, at) }
+  }
+
+  claim word.leading_zeros() == 64 or word_bit(word, word.leading_zeros())
+}
+
 proof fn bit_of_bytes(word: u64, at: Int) {
   require 0 <= at < 64
   claim byte_bit(word.be_bytes()[at / 8], at % 8) == word_bit(word, at) by { cases at / 8 }
