@@ -6,6 +6,8 @@
 // overtakes. So an item only ever gets what the items ahead of it have left, and the stages can be
 // worked out by going backward around the ring and giving each item all of its room at once.
 
+part proofs/offsets
+
 // 2^64 divided by the golden ratio.
 const golden_fraction: u64 = 0x9e37_79b9_7f4a_7c15
 
@@ -14,12 +16,40 @@ const golden_fraction: u64 = 0x9e37_79b9_7f4a_7c15
 pub fn stride(count: Size) -> Size {
   require count > 0
   claim result < count and result.gcd(count) == 1
+  claim never panics
+  claim terminates
 
   for candidate in Int(u64(count).mul_high(golden_fraction))..count - 1 {
     if candidate.gcd(count) == 1 { return candidate }
   }
 
   count - 1
+}
+
+// The slots in the order that `backward` visits them. A position in this list is called a turn.
+pub spec fn order(count: Size) -> [Int] {
+  opaque
+
+  claim result.size == count and has_each_once(result)
+
+  slots = range_list(0, count).map(turn => after_steps(count, turn + 1))
+  proof steps_reach_each_slot_once(count, slots)
+  slots
+}
+
+pub spec fn has_each_once(slots: [Int]) -> Bool {
+  (every slot in slots { 0 <= slot < slots.size })
+    and slots.all_distinct(slot => slot)
+    and every slot in 0..slots.size { slots.has(slot) }
+}
+
+// The slot that's some strides back from slot 0.
+spec fn after_steps(count: Size, steps: Int) -> Int {
+  claim 0 <= result < max(count, 1)
+
+  if steps <= 0 or count == 0 { return 0 }
+  slot = after_steps(count, steps - 1) - stride(count)
+  if slot < 0 { slot + count } else { slot }
 }
 
 // A slot to visit, and one that will be visited soon. The walk jumps about in memory, so its users
@@ -29,9 +59,23 @@ pub data Visit { index: Size, upcoming: Size }
 const prefetch_distance = 12
 
 // Visits each slot once, going backward around the ring.
-pub type Backward { count: Size, stride: Size, index: Size, upcoming: Size, left: Size }
+pub type Backward {
+  pub readonly count: Size,
+  stride: Size,
+  index: Size,
+  upcoming: Size,
+  left: Size,
+}
+  claim @left <= @count and @index == after_steps(@count, @count - @left)
+  claim if @count > 0 { @stride == stride(@count) and @upcoming < @count }
+
+// How many slots it has visited.
+pub spec fn Backward.turns(self) -> Int { @count - @left }
 
 pub fn backward(count: Size) -> Backward {
+  claim result.count == count and result.turns() == 0
+  claim never panics
+
   if count == 0 {
     return Backward { count, stride: 0, index: 0, upcoming: 0, left: 0 }
   }
@@ -48,11 +92,16 @@ fn Backward.before(self, index: Size) -> Size {
 pub Backward is Iterator {
   fn next(edit self) -> Visit? {
     claim result is none or @left < old @left  // So a loop over it ends.
+    claim (result is none) == ((old self).turns() == @count) and @count == old @count
+    claim if result is some(visit) {
+      visit.index == order(@count)[(old self).turns()] and visit.upcoming < @count
+    }
+
+    claim @turns() == min((old self).turns() + 1, @count)
+    claim never panics
 
     if @left == 0 { return none }
-    @left -= 1
-    @index = @before(@index)
-    @upcoming = @before(@upcoming)
+    (@left, @index, @upcoming) = (@left - 1, @before(@index), @before(@upcoming))
     Visit { index: @index, upcoming: @upcoming }
   }
 }
