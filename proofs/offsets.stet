@@ -57,3 +57,30 @@ proof fn steps_reach_each_slot_once(count: Size, slots: [Int]) {
 
   pigeonhole_in_range(slots, slot => slot, 0, count)
 }
+
+proof fn distinct_items_count_once(list: [Int], item: Int) {
+  require list.all_distinct(each => each)
+  claim list.count_of(item) == if list.has(item) { 1 } else { 0 }
+
+  if list.size > 0 { distinct_items_count_once(list[..list.size - 1], item) }
+}
+
+// A number for each slot adds up to the same in the order of the walk.
+pub proof fn order_keeps_sum(by_slot: [Int], by_turn: [Int], count: Size) {
+  require by_slot.size == count, by_turn.size == count
+  require every turn in 0..count { by_turn[turn] == by_slot[order(count)[turn]] }
+  claim by_turn.sum() == by_slot.sum()
+
+  slots = range_list(0, count)
+  prove every slot in order(count) + slots {
+    order(count).count_of(slot) == slots.count_of(slot)
+  } by {
+    distinct_items_count_once(order(count), slot)
+    distinct_items_count_once(slots, slot)
+    prove slots[slot] == slot
+  }
+
+  permutation_sum(order(count), slots, slot => by_slot.get(slot) else 0)
+  prove by_turn == order(count).map(slot => by_slot.get(slot) else 0)
+  prove by_slot == slots.map(slot => by_slot.get(slot) else 0)
+}

@@ -1,0 +1,140 @@
+// Why the layout has a place for every bit, and never gives one place to two.
+part of layout
+
+// The turn of the slot that a place is in.
+pub spec fn Layout.turn_at(self, place: Int) -> Int {
+  opaque
+
+  offsets.order(@count).find(place / max(@slot_size, 1)) else 0
+}
+
+// Whether these are different places in the slots of the first turns.
+pub spec fn Layout.are_places(self, places: [Int], turns: Int) -> Bool {
+  places.all_distinct(place => place) and every place in places {
+    0 <= place < @count * @slot_size and 0 <= @turn_at(place) < turns
+  }
+}
+
+pub proof fn own_places_are_in_own_slot(layout: Layout, turn: Int) {
+  require 0 <= turn < layout.count
+  claim every place in layout.own(turn) {
+    0 <= place < layout.count * layout.slot_size and layout.turn_at(place) == turn
+  } by {
+    prove place / max(layout.slot_size, 1) == layout.index(turn)
+    prove (layout.index(turn) + 1) * layout.slot_size <= layout.count * layout.slot_size
+  }
+}
+
+pub proof fn next_turn(layout: Layout, turn: Int) {
+  require turn >= 0
+  claim layout.spare(turn + 1) == skipping(layout.offered(turn), layout.item(turn).size)
+  claim layout.owed(turn + 1) == layout.owed(turn) + layout.shortfall(turn)
+  claim layout.leftover(turn + 1) == skipping(layout.leftover(turn), layout.shortfall(turn))
+}
+
+pub proof fn spare_places_differ(layout: Layout, turn: Int) {
+  require 0 <= turn <= layout.count
+  claim layout.are_places(layout.spare(turn), turn)
+  claim if turn < layout.count { layout.are_places(layout.offered(turn), turn + 1) }
+
+  if turn > 0 {
+    spare_places_differ(layout, turn - 1)
+    next_turn(layout, turn - 1)
+  }
+
+  prove layout.are_places(layout.spare(turn), turn)
+  if turn < layout.count { own_places_are_in_own_slot(layout, turn) }
+}
+
+proof fn taken_place_is_never_offered(layout: Layout, turn: Int, at: Int, later: Int) {
+  require 0 <= turn < later <= layout.count,
+    0 <= at < min(layout.item(turn).size, layout.offered(turn).size)
+  decreases later
+  claim every place in layout.spare(later) { place != layout.offered(turn)[at] }
+  claim if later < layout.count {
+    every place in layout.offered(later) { place != layout.offered(turn)[at] }
+  }
+
+  spare_places_differ(layout, turn)
+  next_turn(layout, later - 1)
+  if later > turn + 1 { taken_place_is_never_offered(layout, turn, at, later - 1) }
+  prove every place in layout.spare(later) { place != layout.offered(turn)[at] }
+  if later < layout.count { own_places_are_in_own_slot(layout, later) }
+}
+
+proof fn debts_only_grow(layout: Layout, turn: Int, later: Int) {
+  require 0 <= turn < later
+  claim layout.owed(turn) + layout.shortfall(turn) <= layout.owed(later)
+
+  next_turn(layout, later - 1)
+  if later > turn + 1 { debts_only_grow(layout, turn, later - 1) }
+}
+
+// Whether an item has a bit at a position, and a place for it.
+pub spec fn Layout.has_place(self, turn: Int, at: Int) -> Bool {
+  0 <= turn < @count and 0 <= at < min(@item(turn).size, @path(turn).size)
+}
+
+proof fn place_on_path(layout: Layout, turn: Int, at: Int) {
+  require 0 <= at < layout.path(turn).size
+  claim if at < layout.offered(turn).size {
+    layout.path(turn)[at] == layout.offered(turn)[at]
+  } else {
+    layout.spare(layout.count).get(layout.owed(turn) + at - layout.offered(turn).size)
+      == layout.path(turn)[at]
+  }
+}
+
+pub proof fn no_place_is_shared(layout: Layout, turn: Int, at: Int, other: Int, other_at: Int) {
+  require layout.has_place(turn, at), layout.has_place(other, other_at)
+  require turn != other or at != other_at
+  claim layout.path(turn)[at] != layout.path(other)[other_at]
+
+  place_on_path(layout, turn, at)
+  place_on_path(layout, other, other_at)
+  is_offered = at < layout.offered(turn).size
+  is_other_offered = other_at < layout.offered(other).size
+  if is_offered and is_other_offered {
+    if turn == other { spare_places_differ(layout, turn) }
+    if turn < other { taken_place_is_never_offered(layout, turn, at, other) }
+    if other < turn { taken_place_is_never_offered(layout, other, other_at, turn) }
+  } else if is_offered {
+    taken_place_is_never_offered(layout, turn, at, layout.count)
+  } else if is_other_offered {
+    taken_place_is_never_offered(layout, other, other_at, layout.count)
+  } else {
+    spare_places_differ(layout, layout.count)
+    if turn != other { debts_only_grow(layout, min(turn, other), max(turn, other)) }
+  }
+}
+
+proof fn places_add_up(layout: Layout, turns: Int) {
+  require turns >= 0
+  claim layout.spare(turns).size - layout.owed(turns)
+    == turns * layout.slot_size - range_list(0, turns).sum(turn => layout.item(turn).size)
+
+  if turns > 0 {
+    places_add_up(layout, turns - 1)
+    next_turn(layout, turns - 1)
+  }
+}
+
+proof fn order_keeps_total(layout: Layout) {
+  claim range_list(0, layout.count).sum(turn => layout.item(turn).size)
+    == layout.items.sum(item => item.size)
+
+  offsets.order_keeps_sum(
+    layout.items.map(item => item.size),
+    range_list(0, layout.count).map(turn => layout.item(turn).size),
+    layout.count,
+  )
+}
+
+pub proof fn every_bit_has_a_place(layout: Layout, turn: Int) {
+  require layout.has_room(), 0 <= turn < layout.count
+  claim layout.item(turn).size <= layout.path(turn).size
+
+  places_add_up(layout, layout.count)
+  order_keeps_total(layout)
+  debts_only_grow(layout, turn, layout.count)
+}
