@@ -7,9 +7,10 @@
 
 pub module
 
-part encoder, decoder
+part encoder, decoder, proofs/encoder
 
 import ./bit_string { digits_of_bytes }
+import ./layout { Layout, turn_after }
 import ./offsets { Visit }
 
 pub type Bits = bit_string.Bits

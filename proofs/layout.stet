@@ -30,6 +30,8 @@ pub proof fn next_turn(layout: Layout, turn: Int) {
   claim layout.spare(turn + 1) == skipping(layout.offered(turn), layout.item(turn).size)
   claim layout.owed(turn + 1) == layout.owed(turn) + layout.shortfall(turn)
   claim layout.leftover(turn + 1) == skipping(layout.leftover(turn), layout.shortfall(turn))
+  claim layout.short_turns(turn + 1)
+    == layout.short_turns(turn) + if layout.shortfall(turn) > 0 { [turn] } else { [] }
 }
 
 pub proof fn spare_places_differ(layout: Layout, turn: Int) {
@@ -137,4 +139,37 @@ pub proof fn every_bit_has_a_place(layout: Layout, turn: Int) {
   places_add_up(layout, layout.count)
   order_keeps_total(layout)
   debts_only_grow(layout, turn, layout.count)
+}
+
+pub spec fn Layout.none_falls_short(self, from: Int, to: Int) -> Bool {
+  every turn in from..to { @shortfall(turn) == 0 }
+}
+
+// The turn that follows the first `count` of a list of turns.
+pub spec fn turn_after(turns: [Int], count: Int) -> Int { (turns.get(count - 1) else -1) + 1 }
+
+// Those of the first turns that have a shortfall.
+pub spec fn Layout.short_turns(self, walked: Int) -> [Int] {
+  opaque
+
+  require walked >= 0
+  claim every at, turn in result {
+    0 <= turn_after(result, at) <= turn < walked and @shortfall(turn) > 0
+  }
+
+  claim every at, turn in result { @none_falls_short(turn_after(result, at), turn) }
+  claim @none_falls_short(turn_after(result, result.size), walked)
+
+  if walked == 0 { return [] }
+  @short_turns(walked - 1) + if @shortfall(walked - 1) > 0 { [walked - 1] } else { [] }
+}
+
+pub proof fn whole_items_owe_nothing(layout: Layout, from: Int, to: Int) {
+  require 0 <= from <= to, layout.none_falls_short(from, to)
+  claim layout.owed(to) == layout.owed(from)
+
+  if to > from {
+    whole_items_owe_nothing(layout, from, to - 1)
+    next_turn(layout, to - 1)
+  }
 }
