@@ -20,4 +20,4 @@
 - The list of damaged slots may be in any order, and may repeat a slot.
 - The padding in the last byte is ignored when slots are read.
 - An item that never ends takes all the spare room that it reaches, so the items that pass over its slot don't end either.
-- If the user's function ends an item within bits that it had called too few, the item counts as not complete.
+- If the user's function ends an item within bits that it had called too few, or past the bits that it was given, the item counts as not complete.

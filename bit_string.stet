@@ -354,6 +354,8 @@ ReadError is Shown {
 // Returns how many bits have been read.
 pub fn Reader.position(self) -> Size { @at - @start }
 
+internal fn Reader.size_left(self) -> Size { @end - @at }
+
 pub inline fn Reader.skip(edit self, count: Int) fails ReadError {
   spec rest = (old self).rest()
 

@@ -96,8 +96,11 @@ fn item_size(
   take reader: Reader,
   read_item: fn(Size, edit Reader) fails ReadError,
 ) -> Size? {
+  available = reader.size_left()
   read_item(index, edit reader) catch _ { return none }
-  reader.position()
+
+  // `read_item` may have put another reader in this one's place, so its position could be anything.
+  if reader.position() <= available { reader.position() } else { none }
 }
 
 // The bits that no item has taken, of the slots that the walk has passed. They run from `start` to

@@ -156,6 +156,17 @@ test "a function that changes its answer gets no item from it" {
   expect decoded == [:unfinished(bits_of("1100011")), :intact(bits_of("1"))]
 }
 
+const nine_ones: Bits = bits_of("111111111")
+
+test "a function that swaps the reader can't end an item past the bits that it was given" {
+  decoded = decode(slots_of(["101", "011"]), [], (_, edit reader) => {
+    reader = nine_ones.reader()
+    reader.skip(9)
+  })
+
+  expect decoded == [:unfinished(bits_of("101")), :unfinished(bits_of("011"))]
+}
+
 test "an item that passes over a damaged slot is reported, though it took nothing from it" {
   // Item 0 fills its slot, finds slot 1 full, and ends in slot 2.
   expect decode_digits(["001", "010", "111"], [1], :counted(1)) == [
