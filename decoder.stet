@@ -48,9 +48,30 @@ pub fn decode(
     is_damaged[index] = true
   }
 
-  // In stage 0 an item sees only its own slot, so no other can affect one that ends there.
-  var items = List<Item>(), sizes = List<Size?>()
+  var items = List<Item>(), spare = Spare.new(slots.bits.size)
+  sizes = read_own_slots(slots, is_damaged, edit items, read_item)
+  waiting = read_overflows(slots, is_damaged, sizes, edit items, edit spare, read_item)
+  finish_overflows(waiting, edit items, edit spare, read_item)
+  items
+}
+
+// In stage 0 an item sees only its own slot, so no other can affect one that ends there. Returns
+// the size of each item that does.
+fn read_own_slots(
+  slots: Slots,
+  is_damaged: [Bool],
+  edit items: List<Item>,
+  read_item: fn(Size, edit Reader) fails ReadError,
+) -> List<Size?> {
+  proved require is_damaged.size == slots.count, items.is_empty()
+  claim items.size == slots.count and result.size == slots.count
+  claim every size in result { (size else 0) <= slots.slot_size }
+
+  var sizes = List<Size?>()
   for index in 0..slots.count {
+    invariant items.size == index and sizes.size == index
+    invariant every size in sizes { (size else 0) <= slots.slot_size }
+
     start = index * slots.slot_size
     size = item_size(index, slots.bits.reader_between(start, start + slots.slot_size), read_item)
     sizes.push(size)
@@ -64,8 +85,36 @@ pub fn decode(
     )
   }
 
-  var spare = Spare.new(slots.bits.size), waiting = List<Size>()
+  sizes
+}
+
+// Walks the ring, and gives each item that didn't end in its own slot the spare bits ahead of it.
+// Returns those that still haven't ended.
+fn read_overflows(
+  slots: Slots,
+  is_damaged: [Bool],
+  sizes: [Size?],
+  edit items: List<Item>,
+  edit spare: Spare,
+  read_item: fn(Size, edit Reader) fails ReadError,
+) -> List<Size> {
+  proved require is_damaged.size == slots.count,
+    sizes.size == slots.count,
+    items.size == slots.count
+  proved require every size in sizes { (size else 0) <= slots.slot_size }
+  proved require spare.start == slots.bits.size
+  claim items.size == slots.count and can_wait(items, result, spare.start)
+
+  var waiting = List<Size>()
+  spec var turn = 0
   for Visit { index, upcoming } in offsets.backward(slots.count) {
+    invariant _rest.count == slots.count and _rest.turns() == turn
+    invariant items.size == slots.count and spare.start >= (slots.count - turn) * slots.slot_size
+    invariant can_wait(items, waiting, spare.start - (slots.count - turn) * slots.slot_size)
+    invariant every other in waiting { offsets.turn_of(slots.count, other) < turn }
+
+    prove offsets.turn_of(slots.count, index) == turn
+    spec turn += 1
     items.prefetch(upcoming)
     sizes.prefetch(upcoming)
     slots.bits.prefetch(upcoming * slots.slot_size)
@@ -78,16 +127,29 @@ pub fn decode(
     if size is none { waiting.push(index) }
   }
 
-  // These ran past the point where the walk began, so they get the bits that it left at its end.
-  for index in waiting {
+  waiting
+}
+
+// These ran past the point where the walk began, so they get the bits that it left at its end.
+fn finish_overflows(
+  waiting: [Size],
+  edit items: List<Item>,
+  edit spare: Spare,
+  read_item: fn(Size, edit Reader) fails ReadError,
+) {
+  proved require can_wait(items, waiting, spare.start)
+  claim items.size == old items.size
+
+  for done, index in waiting {
+    invariant items.size == old items.size and spare.start >= old spare.start
+    invariant every at in done..waiting.size { items[waiting[at]] == (old items)[waiting[at]] }
+
     so_far = items[index].bits()
     spare.push_front(so_far, 0, so_far.size)
     if items[index] is :suspect(suspect) { spare.trusted_size = suspect.trusted_size }
     size = spare.measure(index, so_far.size, read_item)
     items[index] = spare.take_item(size)
   }
-
-  items
 }
 
 // Returns the size of the item that the reader starts at, or none if it's not complete.
@@ -96,6 +158,8 @@ fn item_size(
   take reader: Reader,
   read_item: fn(Size, edit Reader) fails ReadError,
 ) -> Size? {
+  claim if result is some(size) { size <= reader.rest().size }
+
   available = reader.size_left()
   read_item(index, edit reader) catch _ { return none }
 
@@ -107,10 +171,15 @@ fn item_size(
 // the end of `bits`, in the order that the stages would offer them to the next item. Once the walk
 // has passed a damaged slot, `trusted_size` is how many of them come before the nearest one.
 type Spare { bits: Bits, start: Size, trusted_size: Size? = none }
+  claim @start + (@trusted_size else 0) <= @bits.size
 
 fn Spare.new(capacity: Size) -> Spare { Spare { bits: Bits.zeros(capacity), start: capacity } }
 
 fn Spare.push_front(edit self, source: Bits, start: Size, end: Size) {
+  proved require start <= end <= source.size, end - start <= @start
+  claim @start == old @start - (end - start) and @bits.size == old @bits.size
+  claim never panics
+
   @start -= end - start
   @bits.overwrite(@start, source, start, end)
   if @trusted_size is some(trusted) { @trusted_size = trusted + (end - start) }
@@ -125,12 +194,20 @@ fn Spare.measure(
   too_few: Size,
   read_item: fn(Size, edit Reader) fails ReadError,
 ) -> Size? {
+  claim if result is some(size) { too_few < size <= @bits.size - @start }
+
   size = try item_size(index, @bits.reader_between(@start, @bits.size), read_item)
   if size > too_few { size } else { none }
 }
 
 // Removes the item at the front, which takes all the bits if it has no size.
 fn Spare.take_item(edit self, size: Size?) -> Item {
+  proved require @start + (size else 0) <= @bits.size
+  claim result.bits().size == (size else (old @bits.size - old @start))
+  claim @start == old @start + result.bits().size and @bits == old @bits
+  claim result.trusts_only_its_bits() and if size is none { result is not :intact(_) }
+  claim never panics
+
   bits = @bits.slice(@start, if size is some(length) { @start + length } else { @bits.size })
   @start += bits.size
   trusted = @trusted_size else return if size is none { :unfinished(bits) } else { :intact(bits) }

@@ -7,7 +7,7 @@
 
 pub module
 
-part encoder, decoder, proofs/encoder
+part encoder, decoder, proofs/encoder, proofs/decoder
 
 import ./bit_string { digits_of_bytes }
 import ./layout { Layout, turn_after }

@@ -37,6 +37,17 @@ pub spec fn order(count: Size) -> [Int] {
   slots
 }
 
+pub spec fn turn_of(count: Size, slot: Int) -> Int {
+  opaque
+
+  claim if 0 <= slot < count { 0 <= result < count and order(count)[result] == slot }
+  claim every turn, visited in order(count) {
+    if visited == slot { result == turn }
+  }
+
+  order(count).find(slot) else 0
+}
+
 pub spec fn has_each_once(slots: [Int]) -> Bool {
   (every slot in slots { 0 <= slot < slots.size })
     and slots.all_distinct(slot => slot)

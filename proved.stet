@@ -1,6 +1,6 @@
 // The rules that take several calls to state. This file is only here for its proofs.
 import ./bit_string
-import ./erec { Bits, Slots }
+import ./erec { Bits, Item, ReadError, Reader, Slots }
 
 pub proof fn bits_survive_as_bytes(bits: Bits) {
   claim Bits.of_bytes(bits.to_bytes(), bits.size) == bits
@@ -17,4 +17,21 @@ pub proof fn slots_survive_as_bytes(slots: Slots) {
     Slots.of_bytes(slots.to_bytes(), slots.count, slots.slot_size),
     slots,
   )
+}
+
+// Stet proves `decode` only for the functions that it's given. All that `decode` learns from a
+// `read_item` is whether it failed and where it stopped, so this port stands for any of them. The
+// prover knows nothing of its answers, which needn't even agree from one call to the next.
+pub port AnyAnswers {
+  item_size(index: Size) -> Int fails ReadError
+}
+
+// No bits, and no answers, make the decoder crash, hang or give up on an item.
+pub fn decode_anything(slots: Slots, damaged: [Int]) -> List<Item> fails erec.NoSuchSlot {
+  claim never panics
+  claim terminates
+  claim fails == damaged.any(index => index < 0 or index >= slots.count)
+  claim if succeeds { result.size == slots.count }
+
+  erec.decode(slots, damaged, (index, edit reader) => reader.skip(AnyAnswers.item_size(index)))
 }

@@ -5,7 +5,7 @@ part of layout
 pub spec fn Layout.turn_at(self, place: Int) -> Int {
   opaque
 
-  offsets.order(@count).find(place / max(@slot_size, 1)) else 0
+  offsets.turn_of(@count, place / max(@slot_size, 1))
 }
 
 // Whether these are different places in the slots of the first turns.
