@@ -11,9 +11,41 @@ pub data Suspect { bits: Bits, trusted_size: Size }
 
 // Returns the item's bits, whether or not they can be trusted.
 pub fn Item.bits(self) -> read Bits {
+  claim if self is :intact(bits) | :unfinished(bits) { result == bits }
+  claim if self is :suspect(suspect) { result == suspect.bits }
+
   match self {
     :intact(bits) | :unfinished(bits) => bits
     :suspect(suspect) => suspect.bits
+  }
+}
+
+// Whether the item has just these bits, and is reported only if its own slot is damaged.
+spec fn Item.is_whole(self, digits: [Bool], is_damaged: Bool) -> Bool {
+  @bits().digits() == digits
+    and if is_damaged {
+      self is :suspect(Suspect { trusted_size: 0, .. })
+    } else {
+      self is :intact(_)
+    }
+}
+
+// What the claims ask of `read_item`, for an item that was sent at an index.
+pub spec fn answers_fit(item: Bits, index: Int) -> Bool {
+  every item_size(asked, reader, _) returned size {
+    asked != index or is_right_size(size, reader.rest(), item.digits())
+  }
+}
+
+// It stops at the item's end whatever follows, and never stops after only a part of the item.
+spec fn is_right_size(size: Size?, digits: [Bool], item: [Bool]) -> Bool {
+  opaque
+
+  if item.is_prefix_of(digits) { return size is some(length) and length == item.size }
+  if size is some(length) {
+    length <= digits.size and not digits[..length].is_prefix_of(item)
+  } else {
+    true
   }
 }
 
@@ -42,8 +74,21 @@ pub fn decode(
   claim fails == damaged.any(index => index < 0 or index >= slots.count)
   claim if succeeds { result.size == slots.count }
 
+  // An item that's whole in its own slot is found, whatever is in the others, listed or not.
+  claim if succeeds {
+    every index in 0..slots.count {
+      every item: Bits {
+        if answers_fit(item, index) and item.digits().is_prefix_of(slots.slot_digits(index)) {
+          result[index].is_whole(item.digits(), damaged.has(index))
+        }
+      }
+    }
+  }
+
   var is_damaged = List.filled(slots.count, false)
-  for index in damaged {
+  for done, index in damaged {
+    invariant every slot in 0..slots.count { is_damaged[slot] == damaged[..done].has(slot) }
+
     if index < 0 or index >= slots.count { fail NoSuchSlot { index } }
     is_damaged[index] = true
   }
@@ -66,14 +111,24 @@ fn read_own_slots(
   proved require is_damaged.size == slots.count, items.is_empty()
   claim items.size == slots.count and result.size == slots.count
   claim every size in result { (size else 0) <= slots.slot_size }
+  claim every index, size in result {
+    is_read_from_slot(items[index], size, slots.slot_digits(index), is_damaged[index])
+  }
+
+  claim every index, size in result { is_measured(size, slots.slot_digits(index), index) }
 
   var sizes = List<Size?>()
   for index in 0..slots.count {
     invariant items.size == index and sizes.size == index
     invariant every size in sizes { (size else 0) <= slots.slot_size }
+    invariant every at, size in sizes {
+      is_read_from_slot(items[at], size, slots.slot_digits(at), is_damaged[at])
+    }
+
+    invariant every at, size in sizes { is_measured(size, slots.slot_digits(at), at) }
 
     start = index * slots.slot_size
-    size = item_size(index, slots.bits.reader_between(start, start + slots.slot_size), read_item)
+    size = size_between(slots.bits, start, start + slots.slot_size, index, read_item)
     sizes.push(size)
     items.push(
       if size is some(length) {
@@ -104,6 +159,7 @@ fn read_overflows(
   proved require every size in sizes { (size else 0) <= slots.slot_size }
   proved require spare.start == slots.bits.size
   claim items.size == slots.count and can_wait(items, result, spare.start)
+  claim leaves_ended_items(old items, items, sizes, result)
 
   var waiting = List<Size>()
   spec var turn = 0
@@ -112,6 +168,7 @@ fn read_overflows(
     invariant items.size == slots.count and spare.start >= (slots.count - turn) * slots.slot_size
     invariant can_wait(items, waiting, spare.start - (slots.count - turn) * slots.slot_size)
     invariant every other in waiting { offsets.turn_of(slots.count, other) < turn }
+    invariant leaves_ended_items(old items, items, sizes, waiting)
 
     prove offsets.turn_of(slots.count, index) == turn
     spec turn += 1
@@ -139,10 +196,12 @@ fn finish_overflows(
 ) {
   proved require can_wait(items, waiting, spare.start)
   claim items.size == old items.size
+  claim every index, item in items { waiting.has(index) or item == (old items)[index] }
 
   for done, index in waiting {
     invariant items.size == old items.size and spare.start >= old spare.start
     invariant every at in done..waiting.size { items[waiting[at]] == (old items)[waiting[at]] }
+    invariant every other, item in items { waiting.has(other) or item == (old items)[other] }
 
     so_far = items[index].bits()
     spare.push_front(so_far, 0, so_far.size)
@@ -150,6 +209,21 @@ fn finish_overflows(
     size = spare.measure(index, so_far.size, read_item)
     items[index] = spare.take_item(size)
   }
+}
+
+// Returns the size of the item at `start`, or none if it's not complete by `end`.
+inline fn size_between(
+  bits: Bits,
+  start: Size,
+  end: Size,
+  index: Size,
+  read_item: fn(Size, edit Reader) fails ReadError,
+) -> Size? {
+  proved require start <= end <= bits.size
+  claim if result is some(size) { size <= end - start }
+  claim is_measured(result, bits.digits()[start..end], index)
+
+  item_size(index, bits.reader_between(start, end), read_item)
 }
 
 // Returns the size of the item that the reader starts at, or none if it's not complete.
@@ -196,7 +270,7 @@ fn Spare.measure(
 ) -> Size? {
   claim if result is some(size) { too_few < size <= @bits.size - @start }
 
-  size = try item_size(index, @bits.reader_between(@start, @bits.size), read_item)
+  size = try size_between(@bits, @start, @bits.size, index, read_item)
   if size > too_few { size } else { none }
 }
 

@@ -21,6 +21,13 @@ pub fn encode(items: [Bits]) -> Slots {
   claim result.slot_size == 0 or result.count * (result.slot_size - 1) < total
   claim result.hold(items)
 
+  // Every item begins at the start of its own slot, and fills it before it goes elsewhere.
+  claim every index, item in items {
+    item.digits()[..min(item.size, result.slot_size)].is_prefix_of(result.slot_digits(index))
+  } by {
+    item_starts_its_slot(result, items, index)
+  }
+
   count = items.size
   slot_size = if count == 0 { 0 } else { items.sum(item => item.size).ceil_div(count) }
   Slots { count, slot_size, bits: fill_slots(items, slot_size) }

@@ -206,3 +206,12 @@ proof fn whole_items_are_finished(plan: Layout, digits: [Bool], from: Int, to: I
   layout.whole_items_owe_nothing(plan, from, to)
   prove every turn in 0..plan.count { placed_size(plan, turn, from) == placed_size(plan, turn, to) }
 }
+
+proof fn item_starts_its_slot(slots: Slots, items: [Bits], index: Int) {
+  require slots.hold(items), 0 <= index < items.size
+  claim items[index].digits()[..min(items[index].size, slots.slot_size)]
+    .is_prefix_of(slots.slot_digits(index))
+
+  plan = Layout { items, count: slots.count, slot_size: slots.slot_size }
+  layout.path_starts_in_own_slot(plan, slots.digits(), offsets.turn_of(slots.count, index))
+}

@@ -173,3 +173,15 @@ pub proof fn whole_items_owe_nothing(layout: Layout, from: Int, to: Int) {
     next_turn(layout, to - 1)
   }
 }
+
+pub proof fn path_starts_in_own_slot(layout: Layout, digits: [Bool], turn: Int) {
+  spec size = min(layout.item(turn).size, layout.slot_size)
+  spec start = layout.index(turn) * layout.slot_size
+
+  require 0 <= turn < layout.count, layout.is_in(digits)
+
+  claim every at in 0..size { digits.get(start + at) == layout.item(turn)[at] } by {
+    prove layout.has_placed(digits, turn, layout.item(turn).size)
+    place_on_path(layout, turn, at)
+  }
+}
