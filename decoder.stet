@@ -30,6 +30,25 @@ spec fn Item.is_whole(self, digits: [Bool], is_damaged: Bool) -> Bool {
     }
 }
 
+// Whether all that the item passes off as right is what was sent.
+pub spec fn Item.is_true_to(self, sent: [Bool]) -> Bool {
+  opaque
+
+  match self {
+    :intact(bits) => bits.digits() == sent
+    :suspect(Suspect { bits, trusted_size }) =>
+      trusted_size <= bits.size and bits.digits()[..trusted_size].is_prefix_of(sent)
+    :unfinished(_) => false
+  }
+}
+
+// Whether these are the slots that were sent, apart from those that are listed.
+pub spec fn Slots.match_outside(self, sent: Slots, damaged: [Int]) -> Bool {
+  @count == sent.count and @slot_size == sent.slot_size and every index in 0..@count {
+    damaged.has(index) or @slot_digits(index) == sent.slot_digits(index)
+  }
+}
+
 // What the claims ask of `read_item`, for an item that was sent at an index.
 pub spec fn answers_fit(item: Bits, index: Int) -> Bool {
   every item_size(asked, reader, _) returned size {
@@ -47,6 +66,17 @@ spec fn is_right_size(size: Size?, digits: [Bool], item: [Bool]) -> Bool {
   } else {
     true
   }
+}
+
+// Whether `sent` held the items, only listed slots have changed, and `read_item` knew their ends.
+pub spec fn could_have_been_sent(items: [Bits], sent: Slots, slots: Slots, damaged: [Int]) -> Bool {
+  sent.hold(items)
+    and slots.match_outside(sent, damaged)
+    and every index, item in items { answers_fit(item, index) }
+}
+
+pub spec fn are_true_to(found: [Item], items: [Bits]) -> Bool {
+  found.size == items.size and every index, item in items { found[index].is_true_to(item.digits()) }
 }
 
 // The list of damaged slots had an index that's out of range.
@@ -85,6 +115,15 @@ pub fn decode(
     }
   }
 
+  // If every damaged slot is listed, no wrong bit is passed off as right.
+  claim if succeeds {
+    every items: List<Bits> {
+      every sent: Slots {
+        if could_have_been_sent(items, sent, slots, damaged) { are_true_to(result, items) }
+      }
+    }
+  }
+
   var is_damaged = List.filled(slots.count, false)
   for done, index in damaged {
     invariant every slot in 0..slots.count { is_damaged[slot] == damaged[..done].has(slot) }
@@ -96,7 +135,24 @@ pub fn decode(
   var items = List<Item>(), spare = Spare.new(slots.bits.size)
   sizes = read_own_slots(slots, is_damaged, edit items, read_item)
   waiting = read_overflows(slots, is_damaged, sizes, edit items, edit spare, read_item)
+  spec walk = Progress { items, spare, waiting }
   finish_overflows(waiting, edit items, edit spare, read_item)
+  prove every index, size in sizes {
+    is_read_from_slot(items[index], size, slots.slot_digits(index), damaged.has(index))
+  }
+
+  prove every originals: List<Bits> {
+    every sent: Slots {
+      if could_have_been_sent(originals, sent, slots, damaged) { are_true_to(items, originals) }
+    }
+  } by {
+    undamaged_slots_arrive(originals, sent, slots, damaged, is_damaged)
+    transfer = transfer_of(originals, sent, is_damaged)
+    prove transfer.has_right_answers() and transfer.led_to(slots, is_damaged, sizes)
+    prove transfer.has_walked(walk, slots.count)
+    right_in_any_order(transfer, items)
+  }
+
   items
 }
 
@@ -153,6 +209,8 @@ fn read_overflows(
   edit spare: Spare,
   read_item: fn(Size, edit Reader) fails ReadError,
 ) -> List<Size> {
+  spec own = OwnSlots { slots, is_damaged, sizes }
+
   proved require is_damaged.size == slots.count,
     sizes.size == slots.count,
     items.size == slots.count
@@ -160,8 +218,17 @@ fn read_overflows(
   proved require spare.start == slots.bits.size
   claim items.size == slots.count and can_wait(items, result, spare.start)
   claim leaves_ended_items(old items, items, sizes, result)
+  proved require spare.digits().is_empty(), spare.trusted_size is none
+  proved require every index, size in sizes {
+    is_read_from_slot(items[index], size, slots.slot_digits(index), is_damaged[index])
+  }
+
+  claim every transfer: Transfer {
+    transfer.explains_walk(own, Progress { items, spare, waiting: result }, slots.count)
+  }
 
   var waiting = List<Size>()
+  proof walk_starts(Progress { items, spare, waiting })
   spec var turn = 0
   for Visit { index, upcoming } in offsets.backward(slots.count) {
     invariant _rest.count == slots.count and _rest.turns() == turn
@@ -169,19 +236,55 @@ fn read_overflows(
     invariant can_wait(items, waiting, spare.start - (slots.count - turn) * slots.slot_size)
     invariant every other in waiting { offsets.turn_of(slots.count, other) < turn }
     invariant leaves_ended_items(old items, items, sizes, waiting)
+    invariant every transfer: Transfer {
+      transfer.explains_walk(own, Progress { items, spare, waiting }, turn)
+    }
 
     prove offsets.turn_of(slots.count, index) == turn
     spec turn += 1
+    spec before = Progress { items, spare, waiting }
     items.prefetch(upcoming)
     sizes.prefetch(upcoming)
     slots.bits.prefetch(upcoming * slots.slot_size)
     start = index * slots.slot_size
     spare.push_front(slots.bits, start + (sizes[index] else 0), start + slots.slot_size)
     if is_damaged[index] { spare.trusted_size = 0 }
-    if sizes[index] is not none { continue }
+    if sizes[index] is some(_size) {
+      prove every transfer: Transfer {
+        transfer.explains_walk(own, Progress { items, spare, waiting }, turn)
+      } by {
+        ended_item_advances(
+          transfer,
+          before,
+          Progress { items, spare, waiting },
+          slots.slot_digits(index),
+          _size,
+          index,
+          turn - 1,
+        )
+      }
+
+      continue
+    }
+
+    spec offered = spare
     size = spare.measure(index, slots.slot_size, read_item)
     items[index] = spare.take_item(size)
     if size is none { waiting.push(index) }
+    prove every transfer: Transfer {
+      transfer.explains_walk(own, Progress { items, spare, waiting }, turn)
+    } by {
+      overflow_advances(
+        transfer,
+        before,
+        offered,
+        Progress { items, spare, waiting },
+        slots.slot_digits(index),
+        size,
+        index,
+        turn - 1,
+      )
+    }
   }
 
   waiting
@@ -194,21 +297,49 @@ fn finish_overflows(
   edit spare: Spare,
   read_item: fn(Size, edit Reader) fails ReadError,
 ) {
+  spec walk = Progress { items: old items, spare: old spare, waiting }
+
   proved require can_wait(items, waiting, spare.start)
   claim items.size == old items.size
   claim every index, item in items { waiting.has(index) or item == (old items)[index] }
+  claim every transfer: Transfer {
+    if transfer.can_finish(walk) { transfer.are_right(items) }
+  }
 
+  proof finishing_starts_and_ends(walk, items, spare)
   for done, index in waiting {
     invariant items.size == old items.size and spare.start >= old spare.start
     invariant every at in done..waiting.size { items[waiting[at]] == (old items)[waiting[at]] }
     invariant every other, item in items { waiting.has(other) or item == (old items)[other] }
+    invariant every transfer: Transfer {
+      if transfer.can_finish(walk) { transfer.has_finished(walk, items, spare, done) }
+    }
 
+    spec before = Progress { items, spare, waiting }
     so_far = items[index].bits()
     spare.push_front(so_far, 0, so_far.size)
     if items[index] is :suspect(suspect) { spare.trusted_size = suspect.trusted_size }
+    spec offered = spare
     size = spare.measure(index, so_far.size, read_item)
     items[index] = spare.take_item(size)
+    prove every transfer: Transfer {
+      if transfer.can_finish(walk) { transfer.has_finished(walk, items, spare, done + 1) }
+    } by {
+      finishing_advances(
+        transfer,
+        walk,
+        before.items,
+        before.spare,
+        offered,
+        size,
+        items[index],
+        spare,
+        done,
+      )
+    }
   }
+
+  proof finishing_starts_and_ends(walk, items, spare)
 }
 
 // Returns the size of the item at `start`, or none if it's not complete by `end`.
@@ -252,6 +383,7 @@ fn Spare.new(capacity: Size) -> Spare { Spare { bits: Bits.zeros(capacity), star
 fn Spare.push_front(edit self, source: Bits, start: Size, end: Size) {
   proved require start <= end <= source.size, end - start <= @start
   claim @start == old @start - (end - start) and @bits.size == old @bits.size
+  claim is_pushed(old self, source.digits()[start..end], self)
   claim never panics
 
   @start -= end - start
@@ -269,6 +401,11 @@ fn Spare.measure(
   read_item: fn(Size, edit Reader) fails ReadError,
 ) -> Size? {
   claim if result is some(size) { too_few < size <= @bits.size - @start }
+  claim every item: Bits {
+    if answers_fit(item, index) {
+      is_right_size_after(too_few, result, @digits(), item.digits())
+    }
+  }
 
   size = try size_between(@bits, @start, @bits.size, index, read_item)
   if size > too_few { size } else { none }
@@ -280,6 +417,7 @@ fn Spare.take_item(edit self, size: Size?) -> Item {
   claim result.bits().size == (size else (old @bits.size - old @start))
   claim @start == old @start + result.bits().size and @bits == old @bits
   claim result.trusts_only_its_bits() and if size is none { result is not :intact(_) }
+  claim is_taken(old self, size, result, self)
   claim never panics
 
   bits = @bits.slice(@start, if size is some(length) { @start + length } else { @bits.size })

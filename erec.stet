@@ -7,10 +7,10 @@
 
 pub module
 
-part encoder, decoder, proofs/encoder, proofs/decoder
+part encoder, decoder, proofs/encoder, proofs/decoder, proofs/transfer
 
 import ./bit_string { digits_of_bytes }
-import ./layout { Layout, turn_after }
+import ./layout { Layout, skipping, turn_after }
 import ./offsets { Visit }
 
 pub type Bits = bit_string.Bits

@@ -37,3 +37,45 @@ spec fn leaves_ended_items(before: [Item], after: [Item], sizes: [Size?], waitin
     size is none or (after.get(index) == before.get(index) and not waiting.has(index))
   }
 }
+
+spec fn Spare.digits(self) -> [Bool] {
+  opaque
+
+  claim result.size == @bits.size - @start
+
+  @bits.digits()[@start..]
+}
+
+spec fn is_pushed(before: Spare, digits: [Bool], after: Spare) -> Bool {
+  after.digits() == digits + before.digits()
+    and if before.trusted_size is some(trusted) {
+      after.trusted_size is some(now) and now == trusted + digits.size
+    } else {
+      after.trusted_size is none
+    }
+}
+
+// Whether `found` is the first `size` of the spare bits, and is only intact if they were trusted.
+spec fn is_taken(before: Spare, size: Size?, found: Item, after: Spare) -> Bool {
+  length = size else before.digits().size
+  if length > before.digits().size { return false }
+  if found.bits().digits() != before.digits()[..length]
+      or after.digits() != before.digits()[length..] {
+    return false
+  }
+
+  match before.trusted_size {
+    none => after.trusted_size is none
+      and if size is none { found is :unfinished(_) } else { found is :intact(_) }
+    some(trusted) if size is not none and length <= trusted =>
+      found is :intact(_) and after.trusted_size is some(left) and left == trusted - length
+    some(trusted) =>
+      found is :suspect(suspect) and suspect.trusted_size == trusted and after.trusted_size == 0
+  }
+}
+
+// A size has to be more than `too_few`, so it can't be right for an item that ends within those.
+spec fn is_right_size_after(too_few: Int, size: Size?, digits: [Bool], item: [Bool]) -> Bool {
+  (size is none or (size else 0) > too_few)
+    and ((item.size <= too_few and item.is_prefix_of(digits)) or is_right_size(size, digits, item))
+}

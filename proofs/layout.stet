@@ -152,7 +152,6 @@ pub spec fn turn_after(turns: [Int], count: Int) -> Int { (turns.get(count - 1) 
 pub spec fn Layout.short_turns(self, walked: Int) -> [Int] {
   opaque
 
-  require walked >= 0
   claim every at, turn in result {
     0 <= turn_after(result, at) <= turn < walked and @shortfall(turn) > 0
   }
@@ -160,7 +159,7 @@ pub spec fn Layout.short_turns(self, walked: Int) -> [Int] {
   claim every at, turn in result { @none_falls_short(turn_after(result, at), turn) }
   claim @none_falls_short(turn_after(result, result.size), walked)
 
-  if walked == 0 { return [] }
+  if walked <= 0 { return [] }
   @short_turns(walked - 1) + if @shortfall(walked - 1) > 0 { [walked - 1] } else { [] }
 }
 
