@@ -79,6 +79,21 @@ pub spec fn are_true_to(found: [Item], items: [Bits]) -> Bool {
   found.size == items.size and every index, item in items { found[index].is_true_to(item.digits()) }
 }
 
+pub spec fn are_reported_with_cause(
+  found: [Item],
+  items: [Bits],
+  slot_size: Size,
+  damaged: [Int],
+) -> Bool {
+  opaque
+
+  count = Size.of(items.size) else return false
+  every index, item in found {
+    item is :intact(_)
+      or any slot in damaged { Layout { items, count, slot_size }.depends_on(index, slot) }
+  }
+}
+
 // The list of damaged slots had an index that's out of range.
 pub data NoSuchSlot { index: Int }
 
@@ -115,11 +130,15 @@ pub fn decode(
     }
   }
 
-  // If every damaged slot is listed, no wrong bit is passed off as right.
+  // If every damaged slot is listed, no wrong bit is passed off as right, and an item is only
+  // reported if it was laid in a listed slot or passed over one.
   claim if succeeds {
     every items: List<Bits> {
       every sent: Slots {
-        if could_have_been_sent(items, sent, slots, damaged) { are_true_to(result, items) }
+        if could_have_been_sent(items, sent, slots, damaged) {
+          are_true_to(result, items)
+            and are_reported_with_cause(result, items, slots.slot_size, damaged)
+        }
       }
     }
   }
@@ -143,7 +162,10 @@ pub fn decode(
 
   prove every originals: List<Bits> {
     every sent: Slots {
-      if could_have_been_sent(originals, sent, slots, damaged) { are_true_to(items, originals) }
+      if could_have_been_sent(originals, sent, slots, damaged) {
+        are_true_to(items, originals)
+          and are_reported_with_cause(items, originals, slots.slot_size, damaged)
+      }
     }
   } by {
     undamaged_slots_arrive(originals, sent, slots, damaged, is_damaged)
@@ -151,6 +173,7 @@ pub fn decode(
     prove transfer.has_right_answers() and transfer.led_to(slots, is_damaged, sizes)
     prove transfer.has_walked(walk, slots.count)
     right_in_any_order(transfer, items)
+    blamed_in_any_order(transfer, items, damaged)
   }
 
   items

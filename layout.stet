@@ -68,6 +68,32 @@ pub spec fn Layout.is_in(self, digits: [Bool]) -> Bool {
   every turn in 0..@count { @has_placed(digits, turn, @item(turn).size) }
 }
 
+// The turn of the slot that a place is in.
+pub spec fn Layout.turn_at(self, place: Int) -> Int {
+  opaque
+
+  offsets.turn_of(@count, place / max(@slot_size, 1))
+}
+
+// The stage in which one turn's item is offered another turn's slot.
+pub spec fn Layout.stage(self, turn: Int, other: Int) -> Int {
+  if other <= turn { turn - other } else { turn - other + @count }
+}
+
+// Whether one turn's item starts in another turn's slot, has bits there, or passes over it.
+pub spec fn Layout.reaches(self, turn: Int, other: Int) -> Bool {
+  opaque
+
+  other == turn or any at in 0..min(@item(turn).size, @path(turn).size) {
+    @stage(turn, other) <= @stage(turn, @turn_at(@path(turn)[at]))
+  }
+}
+
+// The same, by their indexes.
+pub spec fn Layout.depends_on(self, item: Int, slot: Int) -> Bool {
+  @reaches(offsets.turn_of(@count, item), offsets.turn_of(@count, slot))
+}
+
 pub spec fn Layout.has_room(self) -> Bool { @items.sum(item => item.size) <= @count * @slot_size }
 
 pub spec fn skipping<T: Exact>(list: [T], count: Int) -> [T] {

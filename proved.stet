@@ -35,3 +35,24 @@ pub fn decode_anything(slots: Slots, damaged: [Int]) -> List<Item> fails erec.No
 
   erec.decode(slots, damaged, (index, edit reader) => reader.skip(AnyAnswers.item_size(index)))
 }
+
+// Undamaged data decodes exactly, by way of bytes.
+pub fn round_trip(items: [Bits]) -> List<Item> fails erec.WrongSize | erec.NoSuchSlot {
+  claim succeeds and result.size == items.size
+  claim if succeeds and every index, item in items { erec.answers_fit(item, index) } {
+    every index, item in items { result[index] == :intact(item) }
+  }
+
+  sent = erec.encode(items)
+  received = Slots.of_bytes(sent.to_bytes(), sent.count, sent.slot_size)
+  found =
+    erec.decode(received, [], (index, edit reader) => reader.skip(AnyAnswers.item_size(index)))
+  prove received.match_outside(sent, [])
+  prove every index, item in items {
+    (found[index].bits() == item) == (found[index].bits().digits() == item.digits())
+  } by {
+    bit_string.equal_digits_are_equal_bits(found[index].bits(), item)
+  }
+
+  found
+}

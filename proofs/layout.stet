@@ -1,13 +1,6 @@
 // Why the layout has a place for every bit, and never gives one place to two.
 part of layout
 
-// The turn of the slot that a place is in.
-pub spec fn Layout.turn_at(self, place: Int) -> Int {
-  opaque
-
-  offsets.turn_of(@count, place / max(@slot_size, 1))
-}
-
 // Whether these are different places in the slots of the first turns.
 pub spec fn Layout.are_places(self, places: [Int], turns: Int) -> Bool {
   places.all_distinct(place => place) and every place in places {
@@ -183,4 +176,21 @@ pub proof fn path_starts_in_own_slot(layout: Layout, digits: [Bool], turn: Int) 
     prove layout.has_placed(digits, turn, layout.item(turn).size)
     place_on_path(layout, turn, at)
   }
+}
+
+// An item that falls short leaves nothing, so all that's spare afterward is in later slots.
+proof fn later_spare_is_in_later_slots(layout: Layout, turn: Int, later: Int) {
+  require 0 <= turn < later <= layout.count, layout.shortfall(turn) > 0
+  claim every place in layout.spare(later) { turn < layout.turn_at(place) < later }
+
+  next_turn(layout, later - 1)
+  own_places_are_in_own_slot(layout, later - 1)
+  if later > turn + 1 { later_spare_is_in_later_slots(layout, turn, later - 1) }
+}
+
+pub proof fn leftovers_come_from_later_turns(layout: Layout, turn: Int) {
+  require 0 <= turn < layout.count, layout.shortfall(turn) > 0
+  claim every place in layout.leftover(turn) { turn < layout.turn_at(place) < layout.count }
+
+  later_spare_is_in_later_slots(layout, turn, layout.count)
 }

@@ -128,7 +128,9 @@ spec fn is_unfinished(items: [Item], index: Int) -> Bool {
 }
 
 spec fn Transfer.is_right(self, items: [Item], turn: Int) -> Bool {
-  items.get(@plan.index(turn)) is some(found) and found.is_true_to(@plan.item(turn))
+  items.get(@plan.index(turn)) is some(found)
+    and found.is_true_to(@plan.item(turn))
+    and (found is :intact(_) or @meets_damage(turn))
 }
 
 // Each item of the first turns is right, or is waiting for the rest of its bits.
@@ -160,6 +162,7 @@ spec fn Transfer.has_walked(self, now: Progress, walked: Int) -> Bool {
   opaque
 
   @agrees(now.spare, @plan.spare(walked))
+    and @explains_doubt(now.spare, @plan.spare(walked), walked)
     and @are_right_or_waiting(now.items, now.waiting, walked)
     and @wait_in_order(now.items, now.waiting, walked)
     and if now.spare.trusted_size is none {
@@ -199,6 +202,11 @@ proof fn walk_advances(
   require after.items == before.items.with_item_at(index, found)
   require after.waiting == if waits { before.waiting + [index] } else { before.waiting }
   require transfer.agrees(after.spare, skipping(plan.offered(turn), plan.item(turn).size))
+  require transfer.explains_doubt(
+    after.spare,
+    skipping(plan.offered(turn), plan.item(turn).size),
+    turn + 1,
+  )
   require if found is :unfinished(bits) {
     waits
       and after.spare.trusted_size is none
@@ -269,6 +277,8 @@ proof fn ended_item_advances(
     prove skipping(plan.offered(turn), size) == plan.own(turn)[size..] + plan.spare(turn)
   }
 
+  prove plan.reaches(turn, turn)
+  offering_explains_doubt(transfer, before.spare, after.spare, plan.item(turn).size, turn)
   walk_advances(transfer, before, after, before.items[index], false, index, turn)
 }
 
@@ -305,6 +315,18 @@ proof fn overflow_advances(
   prove not plan.item(turn).is_prefix_of(slot)
   item_is_on_its_path(transfer, turn)
   taking_agrees(transfer, offered, size, after.items[index], after.spare, plan.offered(turn), turn)
+  offering_explains_doubt(transfer, before.spare, offered, 0, turn)
+  taking_explains_doubt(
+    transfer,
+    offered,
+    size,
+    after.items[index],
+    after.spare,
+    plan.offered(turn),
+    plan.item(turn).size,
+    turn + 1,
+  )
+  if after.items[index] is :suspect(_) { offered_doubt_is_damage(transfer, offered, turn) }
   walk_advances(transfer, before, after, after.items[index], size is none, index, turn)
 }
 
@@ -323,7 +345,8 @@ spec fn Transfer.has_finished(
     and if every at in 0..min(done, walk.waiting.size) {
       is_unfinished(walk.items, walk.waiting[at])
     } {
-      @agrees(spare, @plan.leftover(turn_after(@plan.short_turns(@plan.count), done)))
+      places = @plan.leftover(turn_after(@plan.short_turns(@plan.count), done))
+      @agrees(spare, places) and @explains_doubt(spare, places, @plan.count)
     } else {
       true
     }
@@ -407,6 +430,18 @@ proof fn finishing_advances(
     pushing_agrees(transfer, before, offered, plan.offered(turn), plan.leftover(turn))
     taking_agrees(transfer, offered, size, found, after, plan.path(turn), turn)
     prove skipping(plan.path(turn), plan.item(turn).size) == plan.leftover(turn + 1)
+    prove transfer.explains_doubt(offered, plan.path(turn), plan.count)
+    taking_explains_doubt(
+      transfer,
+      offered,
+      size,
+      found,
+      after,
+      plan.path(turn),
+      plan.item(turn).size,
+      plan.count,
+    )
+    if found is :suspect(_) { leftover_doubt_is_damage(transfer, before, turn) }
     prove transfer.is_right(now, turn)
   }
 
@@ -465,5 +500,26 @@ proof fn right_in_any_order(transfer: Transfer, found: [Item]) {
   require transfer.are_right(found), found.size == transfer.plan.count
   claim every index, item in transfer.plan.items { found[index].is_true_to(item.digits()) } by {
     prove transfer.is_right(found, offsets.turn_of(transfer.plan.count, index))
+  }
+}
+
+proof fn blamed_in_any_order(transfer: Transfer, found: [Item], damaged: [Int]) {
+  spec plan = transfer.plan
+
+  require transfer.is_valid(), transfer.are_right(found), found.size == plan.count
+  require every index, is_listed in transfer.is_damaged { is_listed == damaged.has(index) }
+
+  claim are_reported_with_cause(found, plan.items, plan.slot_size, damaged)
+
+  prove every index, item in found {
+    item is :intact(_) or any slot in damaged { plan.depends_on(index, slot) }
+  } by {
+    turn = offsets.turn_of(plan.count, index)
+    prove transfer.is_right(found, turn) and transfer.meets_damage(turn)
+    prove every other in 0..plan.count {
+      if transfer.is_listed(other) and plan.reaches(turn, other) {
+        damaged.has(plan.index(other)) and plan.depends_on(index, plan.index(other))
+      }
+    }
   }
 }
