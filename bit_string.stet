@@ -332,10 +332,9 @@ pub spec fn Reader.rest(self) -> [Bool] { @bits.digits()[@at..@end] }
 
 // Whether the reader is the same as an earlier one, but for being `count` bits further on.
 spec fn Reader.has_moved(self, earlier: Reader, count: Int) -> Bool {
-  @at == earlier.at + count
-    and @start == earlier.start
-    and @end == earlier.end
-    and @bits == earlier.bits
+  0 <= count <= earlier.rest().size
+    and @rest() == earlier.rest()[count..]
+    and @position() == earlier.position() + count
 }
 
 // Counts and widths often come from the bits themselves, which may be damaged. So an impossible one
@@ -368,6 +367,7 @@ pub inline fn Reader.skip(edit self, count: Int) fails ReadError {
   }
 
   claim @has_moved(old self, if succeeds { count } else { 0 })
+  claim never panics
 
   if count < 0 { fail :invalid }
   if count > @end - @at { fail :out_of_bits }
@@ -382,6 +382,7 @@ pub inline fn Reader.bit(edit self) -> Bool fails ReadError {
   }
 
   claim @has_moved(old self, if succeeds { 1 } else { 0 })
+  claim never panics
 
   @unsigned(1) == 1
 }
@@ -403,6 +404,7 @@ pub inline fn Reader.unsigned(edit self, count: Int) -> Int fails ReadError {
   }
 
   claim @has_moved(old self, if succeeds { count } else { 0 })
+  claim never panics
 
   width = Width.of(count) else fail :invalid
   window = @bits.window(@at)
@@ -420,6 +422,8 @@ pub inline fn Reader.unary(edit self) -> Size fails ReadError {
   }
 
   claim @has_moved(old self, if succeeds { result + 1 } else { 0 })
+  claim never panics
+  claim terminates
 
   var one_at = @at
   while one_at < @end {
@@ -441,6 +445,7 @@ pub inline fn Reader.unary(edit self) -> Size fails ReadError {
 pub inline fn Reader.peek(self, width: Width) -> Int {
   claim result >> width == 0
   claim every at, digit in binary(result, width) { digit == (@rest().get(at) else false) }
+  claim never panics
 
   as_number(first_bits(@bits.window(@at), min(width, @end - @at)), width)
 }

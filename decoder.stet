@@ -57,7 +57,7 @@ pub spec fn answers_fit(item: Bits, index: Int) -> Bool {
 }
 
 // It stops at the item's end whatever follows, and never stops after only a part of the item.
-spec fn is_right_size(size: Size?, digits: [Bool], item: [Bool]) -> Bool {
+pub spec fn is_right_size(size: Size?, digits: [Bool], item: [Bool]) -> Bool {
   opaque
 
   if item.is_prefix_of(digits) { return size is some(length) and length == item.size }
@@ -381,7 +381,7 @@ inline fn size_between(
 }
 
 // Returns the size of the item that the reader starts at, or none if it's not complete.
-fn item_size(
+internal fn item_size(
   index: Size,
   take reader: Reader,
   read_item: fn(Size, edit Reader) fails ReadError,

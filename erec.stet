@@ -71,6 +71,7 @@ WrongSize is Shown {
 // Undoes `to_bytes`. Bytes of the wrong size are refused, since a wrong count or slot size would
 // misplace every item. If some were lost, put zeros in their place and list their slots as damaged.
 pub fn Slots.of_bytes(bytes: [u8], count: Size, slot_size: Size) -> Slots fails WrongSize {
+  claim never panics
   claim fails == (bytes.size != (count * slot_size).ceil_div(8))
   claim if succeeds { result.count == count and result.slot_size == slot_size }
   claim if succeeds {

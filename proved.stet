@@ -32,6 +32,7 @@ pub fn decode_anything(slots: Slots, damaged: [Int]) -> List<Item> fails erec.No
   claim terminates
   claim fails == damaged.any(index => index < 0 or index >= slots.count)
   claim if succeeds { result.size == slots.count }
+  claim before erec.item_size(_, given, _) { given.position() == 0 }
 
   erec.decode(slots, damaged, (index, edit reader) => reader.skip(AnyAnswers.item_size(index)))
 }
@@ -55,4 +56,21 @@ pub fn round_trip(items: [Bits]) -> List<Item> fails erec.WrongSize | erec.NoSuc
   }
 
   found
+}
+
+// Some zeros, a 1, and then as many bits of any kind, as in an Elias gamma code.
+spec fn is_gamma(digits: [Bool]) -> Bool {
+  digits.find(true) is some(zeros) and digits.size == 2 * zeros + 1
+}
+
+// The claims would say nothing if no `read_item` could give the answers that they ask for. This
+// shows that the usual one for a real code gives them, whatever bits it's shown.
+pub fn measure_gamma(index: Size, reader: Reader) -> Size? {
+  claim every item: Bits {
+    if is_gamma(item.digits()) and reader.position() == 0 {
+      erec.is_right_size(result, reader.rest(), item.digits())
+    }
+  }
+
+  erec.item_size(index, reader, (_, edit code) => code.skip(code.unary()))
 }
