@@ -20,80 +20,6 @@ pub fn Item.bits(self) -> read Bits {
   }
 }
 
-// Whether the item has just these bits, and is reported only if its own slot is damaged.
-spec fn Item.is_whole(self, digits: [Bool], is_damaged: Bool) -> Bool {
-  @bits().digits() == digits
-    and if is_damaged {
-      self is :suspect(Suspect { trusted_size: 0, .. })
-    } else {
-      self is :intact(_)
-    }
-}
-
-// Whether all that the item passes off as right is what was sent.
-pub spec fn Item.is_true_to(self, sent: [Bool]) -> Bool {
-  opaque
-
-  match self {
-    :intact(bits) => bits.digits() == sent
-    :suspect(Suspect { bits, trusted_size }) =>
-      trusted_size <= bits.size and bits.digits()[..trusted_size].is_prefix_of(sent)
-    :unfinished(_) => false
-  }
-}
-
-// Whether these are the slots that were sent, apart from those that are listed.
-pub spec fn Slots.match_outside(self, sent: Slots, damaged: [Int]) -> Bool {
-  @count == sent.count and @slot_size == sent.slot_size and every index in 0..@count {
-    damaged.has(index) or @slot_digits(index) == sent.slot_digits(index)
-  }
-}
-
-// What the claims ask of `read_item`, for an item that was sent at an index.
-pub spec fn answers_fit(item: Bits, index: Int) -> Bool {
-  every item_size(asked, reader, _) returned size {
-    asked != index or is_right_size(size, reader.rest(), item.digits())
-  }
-}
-
-// It stops at the item's end whatever follows, and never stops after only a part of the item.
-pub spec fn is_right_size(size: Size?, digits: [Bool], item: [Bool]) -> Bool {
-  opaque
-
-  if item.is_prefix_of(digits) { return size is some(length) and length == item.size }
-  if size is some(length) {
-    length <= digits.size and not digits[..length].is_prefix_of(item)
-  } else {
-    true
-  }
-}
-
-// Whether `sent` held the items, only listed slots have changed, and `read_item` knew their ends.
-pub spec fn could_have_been_sent(items: [Bits], sent: Slots, slots: Slots, damaged: [Int]) -> Bool {
-  sent.hold(items)
-    and slots.match_outside(sent, damaged)
-    and every index, item in items { answers_fit(item, index) }
-}
-
-pub spec fn are_true_to(found: [Item], items: [Bits]) -> Bool {
-  found.size == items.size and every index, item in items { found[index].is_true_to(item.digits()) }
-}
-
-pub spec fn are_reported_with_cause(
-  found: [Item],
-  items: [Bits],
-  slot_size: Size,
-  damaged: [Int],
-) -> Bool {
-  opaque
-
-  count = Size.of(items.size) else return false
-  every index, item in found {
-    item is :intact(_)
-      or any slot in damaged { Layout { items, count, slot_size }.depends_on(index, slot) }
-  }
-}
-
 // The list of damaged slots had an index that's out of range.
 pub data NoSuchSlot { index: Int }
 
@@ -188,18 +114,12 @@ fn read_own_slots(
   read_item: fn(Size, edit Reader) fails ReadError,
 ) -> List<Size?> {
   proved require is_damaged.size == slots.count, items.is_empty()
-  claim items.size == slots.count and result.size == slots.count
-  claim every size in result { (size else 0) <= slots.slot_size }
-  claim every index, size in result {
-    is_read_from_slot(items[index], size, slots.slot_digits(index), is_damaged[index])
-  }
-
+  claim OwnSlots { slots, is_damaged, sizes: result }.gave(items)
   claim every index, size in result { is_measured(size, slots.slot_digits(index), index) }
 
   var sizes = List<Size?>()
   for index in 0..slots.count {
     invariant items.size == index and sizes.size == index
-    invariant every size in sizes { (size else 0) <= slots.slot_size }
     invariant every at, size in sizes {
       is_read_from_slot(items[at], size, slots.slot_digits(at), is_damaged[at])
     }
@@ -234,18 +154,10 @@ fn read_overflows(
 ) -> List<Size> {
   spec own = OwnSlots { slots, is_damaged, sizes }
 
-  proved require is_damaged.size == slots.count,
-    sizes.size == slots.count,
-    items.size == slots.count
-  proved require every size in sizes { (size else 0) <= slots.slot_size }
-  proved require spare.start == slots.bits.size
+  proved require own.gave(items), spare.start == slots.bits.size
+  proved require spare.digits().is_empty(), spare.trusted_size is none
   claim items.size == slots.count and can_wait(items, result, spare.start)
   claim leaves_ended_items(old items, items, sizes, result)
-  proved require spare.digits().is_empty(), spare.trusted_size is none
-  proved require every index, size in sizes {
-    is_read_from_slot(items[index], size, slots.slot_digits(index), is_damaged[index])
-  }
-
   claim every transfer: Transfer {
     transfer.explains_walk(own, Progress { items, spare, waiting: result }, slots.count)
   }
@@ -264,7 +176,6 @@ fn read_overflows(
     }
 
     prove offsets.turn_of(slots.count, index) == turn
-    spec turn += 1
     spec before = Progress { items, spare, waiting }
     items.prefetch(upcoming)
     sizes.prefetch(upcoming)
@@ -272,42 +183,21 @@ fn read_overflows(
     start = index * slots.slot_size
     spare.push_front(slots.bits, start + (sizes[index] else 0), start + slots.slot_size)
     if is_damaged[index] { spare.trusted_size = 0 }
-    if sizes[index] is some(_size) {
-      prove every transfer: Transfer {
-        transfer.explains_walk(own, Progress { items, spare, waiting }, turn)
-      } by {
-        ended_item_advances(
-          transfer,
-          before,
-          Progress { items, spare, waiting },
-          slots.slot_digits(index),
-          _size,
-          index,
-          turn - 1,
-        )
-      }
-
-      continue
-    }
-
     spec offered = spare
-    size = spare.measure(index, slots.slot_size, read_item)
-    items[index] = spare.take_item(size)
-    if size is none { waiting.push(index) }
-    prove every transfer: Transfer {
-      transfer.explains_walk(own, Progress { items, spare, waiting }, turn)
-    } by {
-      overflow_advances(
-        transfer,
-        before,
-        offered,
-        Progress { items, spare, waiting },
-        slots.slot_digits(index),
-        size,
-        index,
-        turn - 1,
-      )
+    spec var answer = sizes[index]
+    if sizes[index] is none {
+      size = spare.measure(index, slots.slot_size, read_item)
+      items[index] = spare.take_item(size)
+      if size is none { waiting.push(index) }
+      spec answer = size
     }
+
+    spec now = Progress { items, spare, waiting }
+    prove every transfer: Transfer { transfer.explains_walk(own, now, turn + 1) } by {
+      turn_advances(transfer, own, before, offered, answer, now, turn)
+    }
+
+    spec turn += 1
   }
 
   waiting
@@ -348,17 +238,7 @@ fn finish_overflows(
     prove every transfer: Transfer {
       if transfer.can_finish(walk) { transfer.has_finished(walk, items, spare, done + 1) }
     } by {
-      finishing_advances(
-        transfer,
-        walk,
-        before.items,
-        before.spare,
-        offered,
-        size,
-        items[index],
-        spare,
-        done,
-      )
+      finishing_advances(transfer, walk, before, offered, size, items[index], spare, done)
     }
   }
 

@@ -7,11 +7,6 @@ type Room { start: Size, end: Size }
 // An item, and how many of its bits are in the slots so far.
 type Overflow { index: Size, placed: Size }
 
-// Whether every bit of every item is where layout.stet says.
-pub spec fn Slots.hold(self, items: [Bits]) -> Bool {
-  items.size == @count and Layout { items, count: @count, slot_size: @slot_size }.is_in(@digits())
-}
-
 // Gives each item a slot, and moves the excess of long items into the leftovers of short ones.
 pub fn encode(items: [Bits]) -> Slots {
   spec total = items.sum(item => item.size)

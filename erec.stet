@@ -7,7 +7,8 @@
 
 pub module
 
-part encoder, decoder, proofs/encoder, proofs/decoder, proofs/transfer, proofs/blame
+part encoder, decoder, promises
+part proofs/encoder, proofs/decoder, proofs/transfer, proofs/blame
 
 import ./bit_string { digits_of_bytes }
 import ./layout { Layout, skipping, turn_after }

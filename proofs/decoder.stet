@@ -31,6 +31,18 @@ spec fn is_read_from_slot(item: Item, size: Size?, digits: [Bool], is_damaged: B
   }
 }
 
+// What stage 0 was given, and the sizes that it found.
+spec data OwnSlots { slots: Slots, is_damaged: List<Bool>, sizes: List<Size?> }
+
+spec fn OwnSlots.gave(self, items: [Item]) -> Bool {
+  @is_damaged.size == @slots.count
+    and @sizes.size == @slots.count
+    and items.size == @slots.count
+    and every index, size in @sizes {
+      is_read_from_slot(items[index], size, @slots.slot_digits(index), @is_damaged[index])
+    }
+}
+
 // Whether the items that ended in their own slots are as they were, and aren't waiting.
 spec fn leaves_ended_items(before: [Item], after: [Item], sizes: [Size?], waiting: [Size]) -> Bool {
   every index, size in sizes {

@@ -173,9 +173,6 @@ spec fn Transfer.has_walked(self, now: Progress, walked: Int) -> Bool {
     }
 }
 
-// What stage 0 was given, and the sizes that it found.
-spec data OwnSlots { slots: Slots, is_damaged: List<Bool>, sizes: List<Size?> }
-
 spec fn Transfer.explains_walk(self, own: OwnSlots, now: Progress, walked: Int) -> Bool {
   not (@led_to(own.slots, own.is_damaged, own.sizes) and @has_right_answers())
     or @has_walked(now, walked)
@@ -330,6 +327,49 @@ proof fn overflow_advances(
   walk_advances(transfer, before, after, after.items[index], size is none, index, turn)
 }
 
+// One pass of `read_overflows`, where `size` is the last answer about the item.
+proof fn turn_advances(
+  transfer: Transfer,
+  own: OwnSlots,
+  before: Progress,
+  offered: Spare,
+  size: Size?,
+  after: Progress,
+  turn: Int,
+) {
+  spec plan = transfer.plan
+  spec index = Size(plan.index(turn))
+  spec slot = own.slots.slot_digits(index)
+
+  require transfer.arrived_as(own.slots, own.is_damaged), own.sizes.size == plan.count
+  require transfer.led_to(own.slots, own.is_damaged, own.sizes), 0 <= turn < plan.count
+  require before.items.size == plan.count, after.items.size == plan.count
+  require transfer.has_walked(before, turn), not before.waiting.has(index)
+  require is_read_from_slot(before.items[index], own.sizes[index], slot, own.is_damaged[index])
+  require is_offered(
+    before.spare,
+    slot[(own.sizes[index] else 0)..],
+    own.is_damaged[index],
+    offered,
+  )
+  require if own.sizes[index] is none {
+    is_right_size_after(slot.size, size, offered.digits(), plan.item(turn))
+      and is_taken(offered, size, after.items[index], after.spare)
+      and after.items == before.items.with_item_at(index, after.items[index])
+      and after.waiting == if size is none { before.waiting + [index] } else { before.waiting }
+  } else {
+    after == Progress { ..before, spare: offered }
+  }
+
+  claim transfer.has_walked(after, turn + 1)
+
+  if own.sizes[index] is some(length) {
+    ended_item_advances(transfer, before, after, slot, length, index, turn)
+  } else {
+    overflow_advances(transfer, before, offered, after, slot, size, index, turn)
+  }
+}
+
 // Whether the first `done` of the items that the walk left waiting have been put right. The spare
 // bits only matter while those were unfinished, since a suspect gains no trusted bits.
 spec fn Transfer.has_finished(
@@ -390,8 +430,7 @@ spec fn is_offered_again(before: Spare, item: Item, after: Spare) -> Bool {
 proof fn finishing_advances(
   transfer: Transfer,
   walk: Progress,
-  items: [Item],
-  before: Spare,
+  before: Progress,
   offered: Spare,
   size: Size?,
   found: Item,
@@ -399,15 +438,17 @@ proof fn finishing_advances(
   done: Int,
 ) {
   spec plan = transfer.plan
+  spec items = before.items
   spec index = walk.waiting[done]
   spec so_far = items[index].bits()
 
   require transfer.is_valid(),
     transfer.has_walked(walk, plan.count),
-    transfer.has_finished(walk, items, before, done)
+    transfer.has_finished(walk, items, before.spare, done)
   require 0 <= done < walk.waiting.size, index < items.size, items.size == plan.count
   require walk.items.get(index) == items[index], items[index].trusts_only_its_bits()
-  require is_offered_again(before, items[index], offered), is_taken(offered, size, found, after)
+  require is_offered_again(before.spare, items[index], offered),
+    is_taken(offered, size, found, after)
   require is_right_size_after(so_far.size, size, offered.digits(), plan.items[index].digits())
 
   claim transfer.has_finished(walk, items.with_item_at(index, found), after, done + 1)
@@ -427,7 +468,7 @@ proof fn finishing_advances(
     layout.whole_items_owe_nothing(plan, turn_after(short, done), turn)
     layout.next_turn(plan, turn)
     item_is_on_its_path(transfer, turn)
-    pushing_agrees(transfer, before, offered, plan.offered(turn), plan.leftover(turn))
+    pushing_agrees(transfer, before.spare, offered, plan.offered(turn), plan.leftover(turn))
     taking_agrees(transfer, offered, size, found, after, plan.path(turn), turn)
     prove skipping(plan.path(turn), plan.item(turn).size) == plan.leftover(turn + 1)
     prove transfer.explains_doubt(offered, plan.path(turn), plan.count)
@@ -441,7 +482,7 @@ proof fn finishing_advances(
       plan.item(turn).size,
       plan.count,
     )
-    if found is :suspect(_) { leftover_doubt_is_damage(transfer, before, turn) }
+    if found is :suspect(_) { leftover_doubt_is_damage(transfer, before.spare, turn) }
     prove transfer.is_right(now, turn)
   }
 
