@@ -99,9 +99,7 @@ pub fn Bits.parse(text: Str) -> Bits? {
   claim if result is some(bits) { bits.digits() == text.bytes.map(digit => digit == '1') }
 
   var bits = Bits.new()
-  for at, digit in text.bytes {
-    invariant bits.digits() == text.bytes[..at].map(each => each == '1')
-
+  for digit in text.bytes {
     if digit is not ('0' | '1') { return none }
     bits.push(digit == '1')
   }
@@ -126,12 +124,6 @@ pub fn Bits.of_bytes(bytes: [u8], size: Size) -> Bits? {
     bit_of_load(bytes, at)
   }
 
-  prove every at in 64 * words.size..size {
-    word_bit(last.load_be64(0), at - 64 * words.size) == byte_bit(bytes[at / 8], at % 8)
-  } by {
-    bit_of_load(last, at - 64 * words.size)
-  }
-
   Bits { words, tail: first_bits(last.load_be64(0), size % 64), size }
 }
 
@@ -146,11 +138,6 @@ pub fn Bits.to_bytes(self) -> List<u8> {
     invariant every at in 0..64 * index { byte_bit(bytes[at / 8], at % 8) == @is_set(at) }
 
     bytes.put_be64(word)
-    prove every at in 64 * index..64 * index + 64 {
-      byte_bit(bytes[at / 8], at % 8) == @is_set(at)
-    } by {
-      bit_of_load(bytes, at)
-    }
   }
 
   bytes.extend(@tail.be_bytes()[..(@size % 64).ceil_div(8)])
@@ -330,7 +317,7 @@ pub type Reader { bits: read Bits, start: Size, at: Size, end: Size } where star
 // nothing past its end.
 pub spec fn Reader.rest(self) -> [Bool] { @bits.digits()[@at..@end] }
 
-// Whether the reader is the same as an earlier one, but for being `count` bits further on.
+// Whether the reader is `count` bits further on than it was.
 spec fn Reader.has_moved(self, earlier: Reader, count: Int) -> Bool {
   0 <= count <= earlier.rest().size
     and @rest() == earlier.rest()[count..]

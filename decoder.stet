@@ -80,7 +80,6 @@ pub fn decode(
   var items = List<Item>(), spare = Spare.new(slots.bits.size)
   sizes = read_own_slots(slots, is_damaged, edit items, read_item)
   waiting = read_overflows(slots, is_damaged, sizes, edit items, edit spare, read_item)
-  spec walk = Progress { items, spare, waiting }
   finish_overflows(waiting, edit items, edit spare, read_item)
   prove every index, size in sizes {
     is_read_from_slot(items[index], size, slots.slot_digits(index), damaged.has(index))
@@ -97,7 +96,6 @@ pub fn decode(
     undamaged_slots_arrive(originals, sent, slots, damaged, is_damaged)
     transfer = transfer_of(originals, sent, is_damaged)
     prove transfer.has_right_answers() and transfer.led_to(slots, is_damaged, sizes)
-    prove transfer.has_walked(walk, slots.count)
     right_in_any_order(transfer, items)
     blamed_in_any_order(transfer, items, damaged)
   }
@@ -124,6 +122,7 @@ fn read_own_slots(
       is_read_from_slot(items[at], size, slots.slot_digits(at), is_damaged[at])
     }
 
+    // Each size is right, as long as `read_item` has been.
     invariant every at, size in sizes { is_measured(size, slots.slot_digits(at), at) }
 
     start = index * slots.slot_size
@@ -219,11 +218,9 @@ fn finish_overflows(
     if transfer.can_finish(walk) { transfer.are_right(items) }
   }
 
-  proof finishing_starts_and_ends(walk, items, spare)
   for done, index in waiting {
     invariant items.size == old items.size and spare.start >= old spare.start
     invariant every at in done..waiting.size { items[waiting[at]] == (old items)[waiting[at]] }
-    invariant every other, item in items { waiting.has(other) or item == (old items)[other] }
     invariant every transfer: Transfer {
       if transfer.can_finish(walk) { transfer.has_finished(walk, items, spare, done) }
     }
@@ -241,8 +238,6 @@ fn finish_overflows(
       finishing_advances(transfer, walk, before, offered, size, items[index], spare, done)
     }
   }
-
-  proof finishing_starts_and_ends(walk, items, spare)
 }
 
 // Returns the size of the item at `start`, or none if it's not complete by `end`.

@@ -28,6 +28,7 @@ pub fn encode(items: [Bits]) -> Slots {
   Slots { count, slot_size, bits: fill_slots(items, slot_size) }
 }
 
+// Returns the bits of all the slots, which have to be large enough to hold the total.
 fn fill_slots(items: [Bits], slot_size: Size) -> Bits {
   spec plan = Layout { items, count: items.size, slot_size }
 
@@ -45,7 +46,7 @@ fn fill_slots(items: [Bits], slot_size: Size) -> Bits {
     invariant _rest.count == items.size and _rest.turns() == turn
     invariant bits.size == items.size * slot_size and every room in rooms { room.end <= bits.size }
     invariant places_in(rooms) == plan.spare(turn)
-    invariant has_placed_items(plan, bits.digits(), turn, 0)
+    invariant has_placed_items(plan, bits.digits(), turn, 0)  // No write spoils an earlier item.
     invariant are_overflows(plan, waiting, turn)
 
     items.prefetch(upcoming)
@@ -67,6 +68,8 @@ fn fill_slots(items: [Bits], slot_size: Size) -> Bits {
   for done, Overflow { index, placed } in waiting {
     invariant bits.size == items.size * slot_size and every room in rooms { room.end <= bits.size }
     invariant places_in(rooms) == plan.leftover(turn_after(short, done))
+
+    // Every item is whole, up to the last one that this loop has poured.
     invariant has_placed_items(plan, bits.digits(), items.size, turn_after(short, done))
 
     spec before = bits.digits()

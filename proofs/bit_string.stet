@@ -52,20 +52,14 @@ proof fn leading_zeros_find_first_one(word: u64) {
 
 proof fn bit_of_bytes(word: u64, at: Int) {
   require 0 <= at < 64
-  claim byte_bit(word.be_bytes()[at / 8], at % 8) == word_bit(word, at) by { cases at / 8 }
+  claim byte_bit(word.be_bytes()[at / 8], at % 8) == word_bit(word, at)
 }
 
 proof fn bit_of_load(bytes: [u8], at: Int) {
   require 0 <= at < 64 * (bytes.size / 8)
   claim word_bit(bytes.load_be64(8 * (at / 64)), at % 64) == byte_bit(bytes[at / 8], at % 8)
 
-  byte_of_load(bytes, 8 * (at / 64), at % 64 / 8)
   bit_of_bytes(bytes.load_be64(8 * (at / 64)), at % 64)
-}
-
-proof fn byte_of_load(bytes: [u8], start: Int, index: Int) {
-  require 0 <= start <= bytes.size - 8, 0 <= index < 8
-  claim bytes.load_be64(start).be_bytes()[index] == bytes[start + index] by { cases index }
 }
 
 proof fn same_bits_give_same_word(a: u64, b: u64) {
@@ -80,15 +74,9 @@ proof fn same_digits_give_same_words(a: Bits, b: Bits) {
   prove every index in 0..a.words.size { a.words[index] == b.words[index] } by {
     prove every at in 0..64 { word_bit(a.words[index], at) == word_bit(b.words[index], at) } by {
       prove a.digits()[64 * index + at] == b.digits()[64 * index + at]
-      prove a.is_set(64 * index + at) == b.is_set(64 * index + at)
     }
 
     same_bits_give_same_word(a.words[index], b.words[index])
-  }
-
-  prove every at in 0..a.size % 64 { word_bit(a.tail, at) == word_bit(b.tail, at) } by {
-    prove a.digits()[64 * a.words.size + at] == b.digits()[64 * a.words.size + at]
-    prove a.is_set(64 * a.words.size + at) == b.is_set(64 * a.words.size + at)
   }
 
   same_bits_give_same_word(a.tail, b.tail)

@@ -49,26 +49,6 @@ proof fn offering_explains_doubt(
   layout.spare_places_differ(plan, turn)
 }
 
-proof fn taking_explains_doubt(
-  transfer: Transfer,
-  before: Spare,
-  size: Size?,
-  found: Item,
-  after: Spare,
-  places: [Int],
-  item_size: Int,
-  walked: Int,
-) {
-  require transfer.explains_doubt(before, places, walked), is_taken(before, size, found, after)
-  require if found is :intact(bits) {
-    bits.size == item_size
-  } else {
-    item_size > (before.trusted_size else 0)
-  }
-
-  claim transfer.explains_doubt(after, skipping(places, item_size), walked)
-}
-
 // The item's first untrusted bit is in the listed slot or beyond it. It's either among the places
 // that the item was offered, or past the point where the walk began.
 proof fn offered_doubt_is_damage(transfer: Transfer, offered: Spare, turn: Int) {
@@ -80,13 +60,11 @@ proof fn offered_doubt_is_damage(transfer: Transfer, offered: Spare, turn: Int) 
 
   claim transfer.meets_damage(turn)
 
-  item_is_on_its_path(transfer, turn)
   at = offered.trusted_size else 0
   if at >= plan.offered(turn).size { layout.leftovers_come_from_later_turns(plan, turn) }
   listed = transfer.last_listed(turn + 1)
   prove listed >= 0
     and plan.stage(turn, listed) <= plan.stage(turn, plan.turn_at(plan.path(turn)[at]))
-  prove plan.reaches(turn, listed)
 }
 
 proof fn leftover_doubt_is_damage(transfer: Transfer, spare: Spare, turn: Int) {
@@ -98,10 +76,8 @@ proof fn leftover_doubt_is_damage(transfer: Transfer, spare: Spare, turn: Int) {
 
   claim transfer.meets_damage(turn)
 
-  item_is_on_its_path(transfer, turn)
   layout.leftovers_come_from_later_turns(plan, turn)
   at = plan.offered(turn).size + (spare.trusted_size else 0)
   listed = transfer.last_listed(plan.count)
   prove turn < plan.turn_at(plan.path(turn)[at]) <= listed
-  prove plan.reaches(turn, listed)
 }

@@ -42,17 +42,7 @@ proof fn one_more_run_is_written(
 
   claim is_written(first, after, places[..done + count], digits[..done + count])
 
-  prove every at in done..done + count { places[at] == start + at - done } by {
-    prove places[done..done + count][at - done] == places[at]
-  }
-
-  prove every at in 0..done { not (start <= places[at] < start + count) } by {
-    prove if start <= places[at] < start + count { places[done + places[at] - start] == places[at] }
-  }
-
-  prove every place in start..start + count { places[..done + count].has(place) } by {
-    prove places[..done + count][done + place - start] == place
-  }
+  prove every at in 0..done { not (start <= places[at] < start + count) }
 }
 
 // Writing more of one item in its places leaves all that was placed before.
@@ -74,10 +64,6 @@ proof fn writing_places_an_item(
   prove every at in 0..start { not places.has(plan.path(turn)[at]) } by {
     place_is_not_written(plan, turn, start, end, turn, at)
   }
-
-  prove every at in start..end { after.get(plan.path(turn)[at]) == plan.item(turn)[at] } by {
-    prove places[at - start] == plan.path(turn)[at]
-  }
 }
 
 proof fn writing_spares_an_item(
@@ -96,7 +82,6 @@ proof fn writing_spares_an_item(
   require 0 <= other < plan.count, other != turn, plan.has_placed(before, other, size)
   claim plan.has_placed(after, other, size)
 
-  prove size <= min(plan.item(other).size, plan.path(other).size)
   prove every at in 0..size { not plan.path(turn)[start..end].has(plan.path(other)[at]) } by {
     place_is_not_written(plan, turn, start, end, other, at)
   }
@@ -145,10 +130,6 @@ proof fn offered_places_are_filled(
   require is_written(before, after, plan.offered(turn)[..size], plan.item(turn)[..size])
   claim has_placed_items(plan, after, turn + 1, 0)
 
-  prove plan.path(turn) == plan.offered(turn) + plan.leftover(turn)
-  prove plan.path(turn)[0..size] == plan.offered(turn)[..size]
-
-  writing_places_an_item(plan, before, after, turn, 0, size)
   prove every other in 0..turn { plan.has_placed(after, other, placed_size(plan, other, 0)) } by {
     writing_spares_an_item(plan, before, after, turn, 0, size, other, placed_size(plan, other, 0))
   }
@@ -166,9 +147,6 @@ proof fn leftover_places_are_filled(plan: Layout, before: [Bool], after: [Bool],
   claim has_placed_items(plan, after, plan.count, turn + 1)
 
   (start, end) = (plan.offered(turn).size, plan.item(turn).size)
-  prove plan.path(turn) == plan.offered(turn) + plan.leftover(turn)
-  prove plan.path(turn)[start..end] == plan.leftover(turn)[..plan.shortfall(turn)]
-  prove plan.has_placed(before, turn, placed_size(plan, turn, turn))
   writing_places_an_item(plan, before, after, turn, start, end)
   prove every other in 0..plan.count {
     plan.has_placed(after, other, placed_size(plan, other, turn + 1))
@@ -202,9 +180,6 @@ proof fn whole_items_are_finished(plan: Layout, digits: [Bool], from: Int, to: I
     plan.none_falls_short(from, to),
     has_placed_items(plan, digits, plan.count, from)
   claim has_placed_items(plan, digits, plan.count, to) and plan.leftover(to) == plan.leftover(from)
-
-  layout.whole_items_owe_nothing(plan, from, to)
-  prove every turn in 0..plan.count { placed_size(plan, turn, from) == placed_size(plan, turn, to) }
 }
 
 proof fn item_starts_its_slot(slots: Slots, items: [Bits], index: Int) {

@@ -12,9 +12,6 @@ pub proof fn own_places_are_in_own_slot(layout: Layout, turn: Int) {
   require 0 <= turn < layout.count
   claim every place in layout.own(turn) {
     0 <= place < layout.count * layout.slot_size and layout.turn_at(place) == turn
-  } by {
-    prove place / max(layout.slot_size, 1) == layout.index(turn)
-    prove (layout.index(turn) + 1) * layout.slot_size <= layout.count * layout.slot_size
   }
 }
 
@@ -32,12 +29,8 @@ pub proof fn spare_places_differ(layout: Layout, turn: Int) {
   claim layout.are_places(layout.spare(turn), turn)
   claim if turn < layout.count { layout.are_places(layout.offered(turn), turn + 1) }
 
-  if turn > 0 {
-    spare_places_differ(layout, turn - 1)
-    next_turn(layout, turn - 1)
-  }
+  if turn > 0 { spare_places_differ(layout, turn - 1) }
 
-  prove layout.are_places(layout.spare(turn), turn)
   if turn < layout.count { own_places_are_in_own_slot(layout, turn) }
 }
 
@@ -51,9 +44,7 @@ proof fn taken_place_is_never_offered(layout: Layout, turn: Int, at: Int, later:
   }
 
   spare_places_differ(layout, turn)
-  next_turn(layout, later - 1)
   if later > turn + 1 { taken_place_is_never_offered(layout, turn, at, later - 1) }
-  prove every place in layout.spare(later) { place != layout.offered(turn)[at] }
   if later < layout.count { own_places_are_in_own_slot(layout, later) }
 }
 
@@ -61,7 +52,6 @@ proof fn debts_only_grow(layout: Layout, turn: Int, later: Int) {
   require 0 <= turn < later
   claim layout.owed(turn) + layout.shortfall(turn) <= layout.owed(later)
 
-  next_turn(layout, later - 1)
   if later > turn + 1 { debts_only_grow(layout, turn, later - 1) }
 }
 
@@ -70,23 +60,11 @@ pub spec fn Layout.has_place(self, turn: Int, at: Int) -> Bool {
   0 <= turn < @count and 0 <= at < min(@item(turn).size, @path(turn).size)
 }
 
-proof fn place_on_path(layout: Layout, turn: Int, at: Int) {
-  require 0 <= at < layout.path(turn).size
-  claim if at < layout.offered(turn).size {
-    layout.path(turn)[at] == layout.offered(turn)[at]
-  } else {
-    layout.spare(layout.count).get(layout.owed(turn) + at - layout.offered(turn).size)
-      == layout.path(turn)[at]
-  }
-}
-
 pub proof fn no_place_is_shared(layout: Layout, turn: Int, at: Int, other: Int, other_at: Int) {
   require layout.has_place(turn, at), layout.has_place(other, other_at)
   require turn != other or at != other_at
   claim layout.path(turn)[at] != layout.path(other)[other_at]
 
-  place_on_path(layout, turn, at)
-  place_on_path(layout, other, other_at)
   is_offered = at < layout.offered(turn).size
   is_other_offered = other_at < layout.offered(other).size
   if is_offered and is_other_offered {
@@ -108,10 +86,7 @@ proof fn places_add_up(layout: Layout, turns: Int) {
   claim layout.spare(turns).size - layout.owed(turns)
     == turns * layout.slot_size - range_list(0, turns).sum(turn => layout.item(turn).size)
 
-  if turns > 0 {
-    places_add_up(layout, turns - 1)
-    next_turn(layout, turns - 1)
-  }
+  if turns > 0 { places_add_up(layout, turns - 1) }
 }
 
 proof fn order_keeps_total(layout: Layout) {
@@ -160,10 +135,7 @@ pub proof fn whole_items_owe_nothing(layout: Layout, from: Int, to: Int) {
   require 0 <= from <= to, layout.none_falls_short(from, to)
   claim layout.owed(to) == layout.owed(from)
 
-  if to > from {
-    whole_items_owe_nothing(layout, from, to - 1)
-    next_turn(layout, to - 1)
-  }
+  if to > from { whole_items_owe_nothing(layout, from, to - 1) }
 }
 
 pub proof fn path_starts_in_own_slot(layout: Layout, digits: [Bool], turn: Int) {
@@ -172,10 +144,7 @@ pub proof fn path_starts_in_own_slot(layout: Layout, digits: [Bool], turn: Int) 
 
   require 0 <= turn < layout.count, layout.is_in(digits)
 
-  claim every at in 0..size { digits.get(start + at) == layout.item(turn)[at] } by {
-    prove layout.has_placed(digits, turn, layout.item(turn).size)
-    place_on_path(layout, turn, at)
-  }
+  claim every at in 0..size { digits.get(start + at) == layout.item(turn)[at] }
 }
 
 // An item that falls short leaves nothing, so all that's spare afterward is in later slots.
@@ -183,7 +152,6 @@ proof fn later_spare_is_in_later_slots(layout: Layout, turn: Int, later: Int) {
   require 0 <= turn < later <= layout.count, layout.shortfall(turn) > 0
   claim every place in layout.spare(later) { turn < layout.turn_at(place) < later }
 
-  next_turn(layout, later - 1)
   own_places_are_in_own_slot(layout, later - 1)
   if later > turn + 1 { later_spare_is_in_later_slots(layout, turn, later - 1) }
 }

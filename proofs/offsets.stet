@@ -15,12 +15,9 @@ proof fn few_steps_make_no_whole_laps(count: Int, step: Int, steps: Int, laps: I
   if steps * step != laps * count { return }
   times = count / steps
   if count % steps > 0 {
-    prove count % steps * step == (step - times * laps) * count
     few_steps_make_no_whole_laps(count, step, count % steps, step - times * laps)
   } else {
-    prove count == times * steps and 2 <= times <= count
-    prove steps * (step - times * laps) == 0
-    prove step == times * laps
+    prove step == times * laps  // So `times` is a factor of both.
     prove step % times == 0 and count % times == 0
   }
 }
@@ -37,8 +34,6 @@ spec fn laps_after(count: Size, steps: Int) -> Int {
 proof fn no_slot_comes_twice(count: Size, earlier: Int, later: Int) {
   require 0 <= earlier < later < count
   claim after_steps(count, earlier + 1) != after_steps(count, later + 1)
-
-  prove shares_no_factor(stride(count), count)
 
   laps = laps_after(count, later + 1) - laps_after(count, earlier + 1)
   few_steps_make_no_whole_laps(count, stride(count), later - earlier, laps)

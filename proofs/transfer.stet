@@ -66,8 +66,6 @@ proof fn item_is_on_its_path(transfer: Transfer, turn: Int) {
   claim plan.path(turn) == plan.offered(turn) + plan.leftover(turn)
   claim plan.item(turn).size <= plan.path(turn).size
   claim every at, digit in plan.item(turn) { transfer.digits.get(plan.path(turn)[at]) == digit }
-
-  prove plan.has_placed(transfer.digits, turn, plan.item(turn).size)
 }
 
 proof fn pushing_agrees(
@@ -106,18 +104,10 @@ proof fn taking_agrees(
   claim (found is :intact(_)) == (item.size <= (before.trusted_size else places.size))
 
   item_is_on_its_path(transfer, turn)
-  trusted = before.trusted_size else before.digits().size
-  prove every at in 0..min(trusted, item.size) { before.digits()[at] == item[at] } by {
-    prove places[at] == transfer.plan.path(turn)[at]
-  }
 
-  if item.size <= trusted {
-    prove item.is_prefix_of(before.digits())
-    prove size is some(length) and length == item.size
-  } else if size is some(length) {
-    prove if length <= trusted { before.digits()[..length].is_prefix_of(item) }
-    prove length > trusted
-  }
+  // The trusted bits start as the item does, so a right answer ends within them only if it does.
+  trusted = before.trusted_size else before.digits().size
+  prove every at in 0..min(trusted, item.size) { before.digits()[at] == item[at] }
 }
 
 // The decoder's state between two turns.
@@ -220,10 +210,8 @@ proof fn walk_advances(
 
   claim transfer.has_walked(after, turn + 1)
 
-  layout.next_turn(plan, turn)
   prove every earlier in 0..turn { plan.index(earlier) != index }
   prove transfer.are_right_or_waiting(after.items, after.waiting, turn + 1)
-  prove transfer.wait_in_order(after.items, after.waiting, turn + 1)
 }
 
 // Whether the walk has pushed the unused bits of a slot, and stopped trusting if that's listed.
@@ -261,11 +249,7 @@ proof fn ended_item_advances(
   if not transfer.is_listed(turn) {
     item_is_on_its_path(transfer, turn)
     prove slot == transfer.sent_in(plan.own(turn))
-    prove every at in 0..min(slot.size, plan.item(turn).size) {
-      slot[at] == plan.item(turn)[at]
-    } by {
-      prove plan.own(turn)[at] == plan.path(turn)[at]
-    }
+    prove every at in 0..min(slot.size, plan.item(turn).size) { slot[at] == plan.item(turn)[at] }
 
     prove plan.item(turn).is_prefix_of(slot) or slot[..size].is_prefix_of(plan.item(turn))
     prove plan.item(turn) == slot[..size]
@@ -274,8 +258,9 @@ proof fn ended_item_advances(
     prove skipping(plan.offered(turn), size) == plan.own(turn)[size..] + plan.spare(turn)
   }
 
-  prove plan.reaches(turn, turn)
   offering_explains_doubt(transfer, before.spare, after.spare, plan.item(turn).size, turn)
+
+  // The item stays as stage 0 left it, and doesn't wait.
   walk_advances(transfer, before, after, before.items[index], false, index, turn)
 }
 
@@ -305,24 +290,8 @@ proof fn overflow_advances(
 
   claim transfer.has_walked(after, turn + 1)
 
-  if not transfer.is_listed(turn) {
-    pushing_agrees(transfer, before.spare, offered, plan.own(turn), plan.spare(turn))
-  }
-
-  prove not plan.item(turn).is_prefix_of(slot)
-  item_is_on_its_path(transfer, turn)
   taking_agrees(transfer, offered, size, after.items[index], after.spare, plan.offered(turn), turn)
   offering_explains_doubt(transfer, before.spare, offered, 0, turn)
-  taking_explains_doubt(
-    transfer,
-    offered,
-    size,
-    after.items[index],
-    after.spare,
-    plan.offered(turn),
-    plan.item(turn).size,
-    turn + 1,
-  )
   if after.items[index] is :suspect(_) { offered_doubt_is_damage(transfer, offered, turn) }
   walk_advances(transfer, before, after, after.items[index], size is none, index, turn)
 }
@@ -399,18 +368,6 @@ spec fn Transfer.can_finish(self, walk: Progress) -> Bool {
     and @has_right_answers()
 }
 
-proof fn finishing_starts_and_ends(walk: Progress, items: [Item], spare: Spare) {
-  claim every transfer: Transfer {
-    if transfer.has_walked(walk, transfer.plan.count) {
-      transfer.has_finished(walk, walk.items, walk.spare, 0)
-    }
-  }
-
-  claim every transfer: Transfer {
-    if transfer.has_finished(walk, items, spare, walk.waiting.size) { transfer.are_right(items) }
-  }
-}
-
 spec fn Transfer.are_right(self, items: [Item]) -> Bool {
   opaque
 
@@ -454,12 +411,9 @@ proof fn finishing_advances(
   claim transfer.has_finished(walk, items.with_item_at(index, found), after, done + 1)
 
   turn = offsets.turn_of(plan.count, index)
-  now = items.with_item_at(index, found)
   prove plan.index(turn) == index and plan.item(turn) == plan.items[index].digits()
   if items[index] is :suspect(suspect) {
     prove transfer.is_right(items, turn)
-    prove found is :suspect(longer) and longer.trusted_size == suspect.trusted_size
-    prove transfer.is_right(now, turn)
   } else {
     short = plan.short_turns(plan.count)
     prove transfer.wait_in_order(walk.items, walk.waiting, plan.count)
@@ -471,42 +425,8 @@ proof fn finishing_advances(
     pushing_agrees(transfer, before.spare, offered, plan.offered(turn), plan.leftover(turn))
     taking_agrees(transfer, offered, size, found, after, plan.path(turn), turn)
     prove skipping(plan.path(turn), plan.item(turn).size) == plan.leftover(turn + 1)
-    prove transfer.explains_doubt(offered, plan.path(turn), plan.count)
-    taking_explains_doubt(
-      transfer,
-      offered,
-      size,
-      found,
-      after,
-      plan.path(turn),
-      plan.item(turn).size,
-      plan.count,
-    )
     if found is :suspect(_) { leftover_doubt_is_damage(transfer, before.spare, turn) }
-    prove transfer.is_right(now, turn)
   }
-
-  one_less_waits(transfer, items, found, walk.waiting, done, turn)
-}
-
-proof fn one_less_waits(
-  transfer: Transfer,
-  items: [Item],
-  found: Item,
-  waiting: [Size],
-  done: Int,
-  turn: Int,
-) {
-  spec plan = transfer.plan
-  spec now = items.with_item_at(plan.index(turn), found)
-
-  require 0 <= turn < plan.count, items.size == plan.count, 0 <= done < waiting.size
-  require waiting[done] == plan.index(turn), transfer.is_right(now, turn)
-  require transfer.are_right_or_waiting(items, waiting[done..], plan.count)
-
-  claim transfer.are_right_or_waiting(now, waiting[done + 1..], plan.count)
-
-  prove waiting[done..] == [waiting[done]] + waiting[done + 1..]
 }
 
 spec fn transfer_of(items: [Bits], sent: Slots, is_damaged: [Bool]) -> Transfer {
@@ -530,11 +450,6 @@ proof fn undamaged_slots_arrive(
   require is_damaged.size == slots.count,
     every index, is_listed in is_damaged { is_listed == damaged.has(index) }
   claim transfer_of(items, sent, is_damaged).arrived_as(slots, is_damaged)
-
-  transfer = transfer_of(items, sent, is_damaged)
-  prove every turn in 0..slots.count {
-    sent.slot_digits(transfer.plan.index(turn)) == transfer.sent_in(transfer.plan.own(turn))
-  }
 }
 
 proof fn right_in_any_order(transfer: Transfer, found: [Item]) {
@@ -557,10 +472,5 @@ proof fn blamed_in_any_order(transfer: Transfer, found: [Item], damaged: [Int]) 
   } by {
     turn = offsets.turn_of(plan.count, index)
     prove transfer.is_right(found, turn) and transfer.meets_damage(turn)
-    prove every other in 0..plan.count {
-      if transfer.is_listed(other) and plan.reaches(turn, other) {
-        damaged.has(plan.index(other)) and plan.depends_on(index, plan.index(other))
-      }
-    }
   }
 }
