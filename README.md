@@ -70,21 +70,37 @@ demo/main.stet damages a picture with and without slots. Build it with `stet bui
 ## The format
 For `n` items there are `n` slots, laid end to end with the first bit highest in its byte. In stage `t`, from 0 to `n - 1`, item `i` puts as much of its remainder as fits in slot `(i + t * stride) % n`, after what's already there. The stride is the first number from `(n * 0x9e3779b97f4a7c15) >> 64`, about `0.618 * n`, that shares no factor with `n`. Unused room is zeros.
 
-Both directions get the stages' result in time that's linear in the items and their bits. A million items of about 48 bits took about 50 ms each way, and one bad slot among them made 21 suspect.
+Both directions get the stages' result in time that's linear in the items and their bits. A million items of about 48 bits took about 50 ms each way, and one bad slot among them made 21 suspect. With from a tenth to all of the slots lost and listed, decoding took 30 to 160 ms.
 
 ## What's proved
+**Encoding**
 - `encode` makes one slot for each item, of the smallest equal size that holds the total.
-- `to_bytes` returns the fewest bytes that hold the slots, and `Slots.of_bytes` accepts exactly that many.
-- The stride shares no factor with the number of slots.
-- `decode` fails only if a listed slot doesn't exist, and otherwise returns one item for each slot. This is proved only as the demo and the large test call it, with their `read_item` functions.
+- Every item begins at the start of its own slot, and fills it before it goes elsewhere.
+- Every bit of every item is written, in a place of its own. layout.stet says which.
 
-The proofs are about calls that return, and don't say which bits go where.
+**Decoding, whatever `read_item` answers**
+- No bits make `decode` crash or hang, unless `read_item` itself does or memory runs out.
+- It fails only if a listed slot doesn't exist, and otherwise returns one item for each slot.
+
+**Decoding, if `read_item` answers rightly**
+- Undamaged data decodes exactly, with every item intact.
+- An item that fits its own slot is found whatever is in the other slots, listed or not. It's intact unless its own slot is listed.
+- If every damaged slot is listed, each intact item and each trusted bit is right, and no item is unfinished. An item is then suspect only if `encode` started it in a listed slot, put some of it there or took it past one.
+
+An answer is right if it stops at the end of the item that was sent, whatever follows, and never stops after only a part of it (`is_right_size` in promises.stet). That's up to your function. As an example, it's proved of one for a gamma code.
+
+**Bits, slots and readers**
+- `Bits` has exactly the right bits after `parse`, `push`, `put`, `extend`, `slice`, `to_bytes` and `of_bytes`, and `==` compares just those.
+- `Slots` keeps its contents through `slot`, `to_bytes` and `of_bytes`. `to_bytes` returns the fewest bytes that hold the slots, and `Slots.of_bytes` accepts exactly that many.
+- Each read returns the next bits, or fails without moving. None panics, and none sees anything past the reader's end.
+
+**Where the proofs stop.** Stet proves `decode` only for the functions that are passed to it. So proved.stet passes one that may fail or stop anywhere, differently on each call, which covers all that `decode` can learn from yours. If a claim of your own relies on `decode`, your release proves it again for your function. The proofs of `encode` are about calls that return, and it panics if the slots would need more than 2^56 bits. Nothing is proved about time or memory.
 
 ## What's only tested
-- Every item begins at the start of its own slot, and undamaged data decodes exactly.
-- An item that fits its own slot is unaffected by damage to other slots.
-- If every damaged slot is listed, each intact item and each trusted bit is right.
-- The layout, the decoded bits and the report match a plain model that runs the stages bit by bit. That's tried on generated cases, and on every filling of a few small slots.
-- Arbitrary bits don't crash the decoder, and a million items in awkward shapes don't stall it (test/large.stet).
+- The layout is the one that "The format" describes, with that stride and with zeros in unused room. The proofs only show that `encode` and `decode` agree on it.
+- Every item that depended on a listed slot is reported, even if its bits are right. This and the layout are compared with a plain model that runs the stages bit by bit. So are the number of trusted bits, the bits past those, and what unlisted damage does to items that overflow.
+- Real `read_item` functions work from end to end, with and without damage. The tests use a unary count, a table that's read by `peek` and has an invalid code, fixed sizes including 0, and a code that depends on the index (codes.tests).
+- `read_item` is called at most three times for an item.
+- A million items don't stall it, in awkward shapes or after lost packets (test/large.stet).
 
-Indexes and arithmetic that aren't proved are checked at run time. So is a caller's mistake, such as a number that's too large for the width given to `put`, which panics.
+A caller's mistake is checked at run time and panics, as with a number that's too large for the width given to `put`.

@@ -37,7 +37,7 @@ pub fn decode_anything(slots: Slots, damaged: [Int]) -> List<Item> fails erec.No
   erec.decode(slots, damaged, (index, edit reader) => reader.skip(AnyAnswers.item_size(index)))
 }
 
-// Undamaged data decodes exactly, by way of bytes.
+// Undamaged data decodes exactly, by way of bytes, if the answers were right.
 pub fn round_trip(items: [Bits]) -> List<Item> fails erec.WrongSize | erec.NoSuchSlot {
   claim succeeds and result.size == items.size
   claim if succeeds and every index, item in items { erec.answers_fit(item, index) } {
