@@ -94,13 +94,14 @@ An answer is right if it stops at the end of the item that was sent, whatever fo
 - `Slots` keeps its contents through `slot`, `to_bytes` and `of_bytes`. `to_bytes` returns the fewest bytes that hold the slots, and `Slots.of_bytes` accepts exactly that many.
 - Each read returns the next bits, or fails without moving. None panics, and none sees anything past the reader's end.
 
-**Where the proofs stop.** Stet proves `decode` only for the functions that are passed to it. So proved.stet passes one that may fail or stop anywhere, differently on each call, which covers all that `decode` can learn from yours. If a claim of your own relies on `decode`, your release proves it again for your function. The proofs of `encode` are about calls that return, and it panics if the slots would need more than 2^56 bits. Nothing is proved about time or memory.
+**Where the proofs stop.** Stet proves `decode` only for the functions that are passed to it. So proved.stet passes one that may fail or stop anywhere in its bits, differently on each call. That's all that `decode` can learn from yours, unless it replaces its reader. If a claim of your own relies on `decode`, your release proves it again for your function. The proofs of `encode` are about calls that return, and it panics if the slots would need more than 2^56 bits. Nothing is proved about time or memory.
 
 ## What's only tested
 - The layout is the one that "The format" describes, with that stride and with zeros in unused room. The proofs only show that `encode` and `decode` agree on it.
 - Every item that depended on a listed slot is reported, even if its bits are right. This and the layout are compared with a plain model that runs the stages bit by bit. So are the number of trusted bits, the bits past those, and what unlisted damage does to items that overflow.
 - Real `read_item` functions work from end to end, with and without damage. The tests use a unary count, a table that's read by `peek` and has an invalid code, fixed sizes including 0, and a code that depends on the index (codes.tests).
 - `read_item` is called at most three times for an item.
+- If `read_item` replaces its reader and stops past the bits that it was given, the item counts as not complete.
 - A million items don't stall it, in awkward shapes or after lost packets (test/large.stet).
 
 A caller's mistake is checked at run time and panics, as with a number that's too large for the width given to `put`.
