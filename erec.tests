@@ -242,6 +242,16 @@ test "an item with an invalid code never ends, and spares the others" {
   expect decoded[0] is :unfinished(_) and decoded[1] == :intact(bits_of("1"))
 }
 
+test "a damaged width that's too wide to peek at spares the other items" {
+  decoded = decode(slots_of(["11111111", "00000011"]), [0], (_, edit reader) => {
+    width = reader.unsigned(7)
+    _ = reader.peek(width)
+    reader.skip(width)
+  })
+
+  expect decoded[0] is :suspect(_) and decoded[1] == :intact(bits_of("00000011"))
+}
+
 test "a symbol is looked up across the edges of a slot and of borrowed room" {
   // The 1101 in item 0 is cut after 11, which looks invalid until slot 1 lends its room. The end
   // symbol then starts in slot 1 and ends in slot 2.
