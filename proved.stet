@@ -19,6 +19,17 @@ pub proof fn slots_survive_as_bytes(slots: Slots) {
   )
 }
 
+// Damage can put any number in an item, so each read has to accept any. A read's own `never panics`
+// doesn't say that, since it leaves out the numbers that its parameter's type or a `require`
+// refuses.
+pub fn read_with_any_number(edit reader: Reader, number: Int) fails ReadError {
+  claim never panics
+
+  _ = reader.peek(number) catch _ { 0 }
+  _ = reader.unsigned(number) catch _ { 0 }
+  reader.skip(number)
+}
+
 // Stet proves `decode` only for the functions that it's given. All that `decode` learns from a
 // `read_item` is whether it failed and where it stopped, so this port stands for any of them. The
 // prover knows nothing of its answers, which needn't even agree from one call to the next.
