@@ -49,7 +49,7 @@ It prints `a`, `(only 0 bits are sure)`, `ate`, `my` and `sandwich`.
 | `decode(slots, damaged, read_item)` | Returns an `Item` for each slot. `damaged` lists the slots that you know or fear are wrong. |
 | `Slots` | Has `count`, `slot_size` in bits, `slot(index)`, `to_bytes()` and `Slots.of_bytes(bytes, count, slot_size)`. |
 | `Bits` | Is made by `new()`, `parse("0110")` or `of_bytes(bytes, size)`. It has `push`, `put`, `extend`, `size`, `bit`, `slice`, `to_bytes` and `reader`. |
-| `Reader` | Has `bit()`, `unsigned(width)`, `unary()`, `peek(width)`, `skip(count)` and `position()`. |
+| `Reader` | Has `bit()`, `unsigned(width)`, `unary()`, `peek(width)`, `skip(count)` and `position()`. A width is from 0 to 63, and any other fails with `invalid`. `peek` doesn't move, and shows zeros past the end. |
 
 **`read_item` says whether an item is complete.** It gets the item's index and a reader. It reads to the item's end and returns, or fails with a `ReadError`, as the reader does when its bits run out. For a bad code, write `fail erec.ReadError.invalid`. Where it stops must depend only on the index and the item's own bits, since it's called up to three times for an item, and in no particular order of items.
 

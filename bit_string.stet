@@ -427,13 +427,18 @@ pub inline fn Reader.unary(edit self) -> Size fails ReadError {
   count
 }
 
-// Returns the next `width` bits as a number without moving past them, to look a code up in a table.
+// Returns the next 0 to 63 bits as a number without moving past them, to look a code up in a table.
 // Zeros stand in for bits past the end, so follow it with `skip`, which fails if they were needed.
-pub inline fn Reader.peek(self, width: Width) -> Int {
-  claim result >> width == 0
-  claim every at, digit in binary(result, width) { digit == (@rest().get(at) else false) }
+pub inline fn Reader.peek(self, width: Int) -> Int fails ReadError {
+  claim if width < 0 or width > 63 { fails :invalid } else { succeeds }
+  claim if succeeds { result >> width == 0 }
+  claim if succeeds {
+    every at, digit in binary(result, width) { digit == (@rest().get(at) else false) }
+  }
+
   claim never panics
 
+  if Width.of(width) is none { fail :invalid }
   as_number(first_bits(@bits.window(@at), min(width, @end - @at)), width)
 }
 

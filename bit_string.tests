@@ -126,6 +126,8 @@ test "an impossible width or count fails, and doesn't move the reader" {
   var reader = bits.reader()
   expect reader.unsigned(64) fails :invalid
   expect reader.unsigned(-1) fails :invalid
+  expect reader.peek(64) fails :invalid
+  expect reader.peek(-1) fails :invalid
   expect reader.skip(-1) fails :invalid
   expect reader.position() == 0 and reader.unsigned(63) == Int.max_value()
 }
