@@ -34,7 +34,29 @@ pub fn read_with_any_number(edit reader: Reader, number: Int) fails ReadError {
 // `read_item` is whether it failed and where it stopped, so this port stands for any of them. The
 // prover knows nothing of its answers, which needn't even agree from one call to the next.
 pub port AnyAnswers {
-  item_size(index: Size) -> Int fails ReadError
+  item_size(index: Size, reader: Reader) -> Int fails ReadError
+}
+
+fn read_anything(index: Size, edit reader: Reader) fails ReadError {
+  reader.skip(AnyAnswers.item_size(index, reader))
+}
+
+// The claims of `decode` ask that `item_size` gave right answers. So if it ignored or garbled what
+// `read_item` said, they'd all be true and say nothing. This shows that it passes the question and
+// the answer on as they are.
+pub fn measure_anything(index: Size, reader: Reader) -> Size? {
+  require reader.position() == 0
+  claim AnyAnswers.item_size.calls.size == 1
+  claim before AnyAnswers.item_size(asked, shown) {
+    asked == index and shown.rest() == reader.rest()
+  }
+
+  claim if AnyAnswers.item_size failed _ { result is none }
+  claim every AnyAnswers.item_size(_, _) returned size {
+    result == if size <= reader.rest().size { Size.of(size) } else { none }
+  }
+
+  erec.item_size(index, reader, read_anything)
 }
 
 // No bits, and no answers, make the decoder crash, hang or give up on an item.
@@ -44,8 +66,9 @@ pub fn decode_anything(slots: Slots, damaged: [Int]) -> List<Item> fails erec.No
   claim fails == damaged.any(index => index < 0 or index >= slots.count)
   claim if succeeds { result.size == slots.count }
   claim before erec.item_size(_, given, _) { given.position() == 0 }
+  claim AnyAnswers.item_size.calls.size == erec.item_size.calls.size  // It asks nobody else.
 
-  erec.decode(slots, damaged, (index, edit reader) => reader.skip(AnyAnswers.item_size(index)))
+  erec.decode(slots, damaged, read_anything)
 }
 
 // Undamaged data decodes exactly, by way of bytes, if the answers were right.
@@ -57,8 +80,7 @@ pub fn round_trip(items: [Bits]) -> List<Item> fails erec.WrongSize | erec.NoSuc
 
   sent = erec.encode(items)
   received = Slots.of_bytes(sent.to_bytes(), sent.count, sent.slot_size)
-  found =
-    erec.decode(received, [], (index, edit reader) => reader.skip(AnyAnswers.item_size(index)))
+  found = erec.decode(received, [], read_anything)
   prove received.match_outside(sent, [])
   prove every index, item in items {
     (found[index].bits() == item) == (found[index].bits().digits() == item.digits())
