@@ -19,6 +19,16 @@ pub proof fn slots_survive_as_bytes(slots: Slots) {
   )
 }
 
+// The claims of `encode` are about calls that return. This shows that it does, unless the bits and
+// their padding, which is less than a bit for each item, would be too many to count.
+pub fn encode_anything(items: [Bits]) -> Slots {
+  proved require Size.of(items.sum(item => item.size) + items.size) is not none
+  claim never panics
+  claim terminates
+
+  erec.encode(items)
+}
+
 // Damage can put any number in an item, so each read has to accept any. A read's own `never panics`
 // doesn't say that, since it leaves out the numbers that its parameter's type or a `require`
 // refuses.
