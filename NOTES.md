@@ -4,6 +4,8 @@
 - **Who says that a slot is damaged?** The slots have no room for a checksum, so the caller lists the damaged ones, from a checksum or a lost packet of their own. Damage that isn't listed can change an item without its being reported.
 - **Which order of offsets?** The spec only says that it's fixed. Stage `t` uses `t` times a stride of about 0.618 of the slot count. In a simulation that spread damage about as little as a shuffled order did, and it lets the decoder say exactly which slots an item relied on. It's part of the format, so changing it makes old data unreadable.
 - **Must the stages run one after another?** I took them to define where each bit goes, and not the order of the work. The code gets the same result in linear time by going item by item, so the user's function is asked about the items in no particular order.
+- **Should the package vet a stranger's count and slot size?** It leaves that to the caller, as README.md says. A count of ten million with no bytes takes 700 MB to decode, and a far larger one ends the program. `Slots.of_bytes` could take a limit and fail instead, but the spec gives no limit.
+- **May the slots be larger than they have to be?** The spec says no. But when the items fill them exactly, one bad slot among a million makes about 30 times as many items suspect as it does with half a bit to spare for each.
 
 ## Rules that must always hold
 1. Every item begins at the start of its own slot.

@@ -63,18 +63,21 @@ It prints `a`, `(only 0 bits are sure)`, `ate`, `my` and `sandwich`.
 
 **The package doesn't detect damage.** Use a checksum for each slot, or list the slots of a lost packet and put zeros in their place. Damage that you don't list still spares every item that fits its own undamaged slot, but it can leave a wrong item marked `:intact`.
 
-**Send the count and the slot size safely,** as the bytes don't hold them. If they come from a stranger, limit the count, since any number of empty slots fits in no bytes.
+**Send the count and the slot size safely,** as the bytes don't hold them. If they come from a stranger, check both with `Size.of`, since a number below 0 or above 2^56 panics. Limit the count too: any number of empty slots fits in no bytes, and `decode` needs about 70 bytes for each slot.
 
 demo/main.stet damages a picture with and without slots. Build it with `stet build demo/main.stet -o tmp/demo`, and run tmp/demo.
 
 ## The format
 For `n` items there are `n` slots, laid end to end with the first bit highest in its byte. In stage `t`, from 0 to `n - 1`, item `i` puts as much of its remainder as fits in slot `(i + t * stride) % n`, after what's already there. The stride is the first number from `(n * 0x9e3779b97f4a7c15) >> 64`, about `0.618 * n`, that shares no factor with `n`. Unused room is zeros.
 
-Both directions get the stages' result in time that's linear in the items and their bits. A million items of about 48 bits took about 50 ms each way, and one bad slot among them made 21 suspect. With from a tenth to all of the slots lost and listed, decoding took 30 to 160 ms.
+Both directions get the stages' result in time that's linear in the items and their bits. A million items of about 48 bits took about 50 ms each way. With from a tenth to all of the slots lost and listed, decoding took 30 to 160 ms.
+
+How far damage spreads depends on the room to spare. Among a million items of random sizes, one bad slot made about 40 suspect when there was half a bit to spare for each item, and about 1,100 when there was none. At worst it reaches every item that overflows.
 
 ## What's proved
 **Encoding**
 - `encode` makes one slot for each item, of the smallest equal size that holds the total.
+- It doesn't crash or hang, unless memory runs out or the bits and their padding come to about 2^56.
 - Every item begins at the start of its own slot, and fills it before it goes elsewhere.
 - Every bit of every item is written, in a place of its own. layout.stet says which.
 
@@ -92,9 +95,9 @@ An answer is right if it stops at the end of the item that was sent, whatever fo
 **Bits, slots and readers**
 - `Bits` has exactly the right bits after `parse`, `push`, `put`, `extend`, `slice`, `to_bytes` and `of_bytes`, and `==` compares just those.
 - `Slots` keeps its contents through `slot`, `to_bytes` and `of_bytes`. `to_bytes` returns the fewest bytes that hold the slots, and `Slots.of_bytes` accepts exactly that many.
-- Each read returns the next bits, or fails without moving. None panics, and none sees anything past the reader's end.
+- Each read returns the next bits, or fails without moving. None panics, whatever width or count it's given, and none sees anything past the reader's end.
 
-**Where the proofs stop.** Stet proves `decode` only for the functions that are passed to it. So proved.stet passes one that may fail or stop anywhere in its bits, differently on each call. That's all that `decode` can learn from yours, unless it replaces its reader. If a claim of your own relies on `decode`, your release proves it again for your function. The proofs of `encode` are about calls that return, and it panics if the slots would need more than 2^56 bits. Nothing is proved about time or memory.
+**Where the proofs stop.** Stet proves `decode` only for the functions that are passed to it. So proved.stet passes one that may fail or stop anywhere in its bits, differently on each call. That's all that `decode` can learn from yours, unless it replaces its reader. The step that asks your function is proved to pass on each question and answer unchanged, but a whole `decode` with a real code is only tested. If a claim of your own relies on `decode`, your release proves it again for your function. Nothing is proved about time or memory.
 
 ## What's only tested
 - The layout is the one that "The format" describes, with that stride and with zeros in unused room. The proofs only show that `encode` and `decode` agree on it.
