@@ -1,11 +1,7 @@
 # Notes
 
 ## Open questions
-- **Who says that a slot is damaged?** The slots have no room for a checksum, so the caller lists the damaged ones, from a checksum or a lost packet of their own. Damage that isn't listed can change an item without its being reported.
-- **Which order of offsets?** The spec only says that it's fixed. Stage `t` uses `t` times a stride of about 0.618 of the slot count. In a simulation that spread damage about as little as a shuffled order did, and it lets the decoder say exactly which slots an item relied on. It's part of the format, so changing it makes old data unreadable.
-- **Must the stages run one after another?** I took them to define where each bit goes, and not the order of the work. The code gets the same result in linear time by going item by item, so the user's function is asked about the items in no particular order.
-- **Should the package vet a stranger's count and slot size?** It leaves that to the caller, as README.md says. A count of ten million with no bytes takes 700 MB to decode, and a far larger one ends the program. `Slots.of_bytes` could take a limit and fail instead, but the spec gives no limit.
-- **May the slots be larger than they have to be?** The spec says no. But when the items fill them exactly, one bad slot among a million makes about 30 times as many items suspect as it does with half a bit to spare for each.
+- **What if a frame number is used again while its old packets are still on their way?** The numbers run out after 65,536 frames. If both frames have the same sizes, and no packet number arrives from both, the format can't tell them apart, so their pieces are mixed with nothing listed. I took rule 8 to be about one sending for each frame number, and README.md tells the caller to drop old arrivals first.
 
 ## Rules that must always hold
 1. Every item begins at the start of its own slot.
@@ -15,6 +11,9 @@
 5. If I list every damaged slot, no wrong bit is passed off as right.
 6. An item is only reported if it read or passed over a slot that I listed.
 7. No damage makes the decoder crash, hang or give up on the other items.
+8. Whatever packets are lost, repeated, reordered or fail their checksum, every slot that isn't listed as damaged is exactly as sent.
+9. With repair on, if no group loses more than one packet, I get all the slots back exactly, with none listed. So losing any R packets in a row costs nothing, where R is the number of repair packets.
+10. No bytes, even forged ones, make receiving crash, hang or return more than my limits.
 
 ## Other rules
 - No items make no slots, and items that are all empty make slots of size 0.
@@ -23,3 +22,9 @@
 - The padding in the last byte is ignored when slots are read.
 - An item that never ends takes all the spare room that it reaches, so the items that pass over its slot don't end either.
 - If the user's function ends an item within bits that it had called too few, or past the bits that it was given, the item counts as not complete.
+- If sending has several things wrong, it names the first of: frame number, packet size, group size, slot count, slot size, packet number.
+- A frame may have exactly 16,777,216 packets, since they're numbered from 0.
+- A header that implies more packets than that doesn't make its packet bad. Within my limits it's received, and the packets that can't be numbered count as lost.
+- Receiving takes any numbers. No packet remains for a frame number that's out of range, and every frame exceeds a negative limit.
+- Receiving doesn't check that the last data piece is filled with zeros, or that a whole group agrees with its repair piece.
+- A slot of size 0 has no bit in any piece, so receiving never lists it.
