@@ -7,12 +7,13 @@
 
 pub module
 
-part encoder, decoder, promises
+part encoder, decoder, receiver, promises
 part proofs/encoder, proofs/decoder, proofs/transfer, proofs/blame
 
 import ./bit_string { digits_of_bytes }
 import ./layout { Layout, skipping, turn_after }
 import ./offsets { Visit }
+import ./packet { Packet }
 
 pub type Bits = bit_string.Bits
 pub type Reader = bit_string.Reader

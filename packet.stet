@@ -1,0 +1,84 @@
+// One packet's bytes: a header of 12, a piece, and a checksum of 4. README.md has the format.
+
+import crc
+
+const header_size = 12
+const checksum_size = 4
+
+// How many of a packet's bytes aren't its piece.
+pub const overhead = header_size + checksum_size
+
+pub type FrameNumber = Int where 0 <= it <= 65_535
+pub type PacketSize = Int where 17 <= it <= 65_535
+pub type GroupSize = Int where 0 <= it <= 255
+
+// A number that fits a field of three bytes.
+pub type U24 = Int where 0 <= it <= 0xff_ffff
+
+// What all the packets of one frame have in common.
+pub data Frame {
+  number: FrameNumber,
+  slot_count: U24,
+  slot_size: U24,
+  group_size: GroupSize,
+  packet_size: PacketSize,
+}
+
+pub fn Frame.piece_size(self) -> Size { @packet_size - overhead }
+
+// Returns how many bytes the slots take.
+pub fn Frame.byte_count(self) -> Size { (@slot_count * @slot_size).ceil_div(8) }
+
+pub fn Frame.data_count(self) -> Size { max(@byte_count().ceil_div(@piece_size()), 1) }
+
+// Returns the number of groups, each of which has one repair packet.
+pub fn Frame.group_count(self) -> Size {
+  if @group_size == 0 { 0 } else { @data_count().ceil_div(@group_size) }
+}
+
+pub fn Frame.packet_count(self) -> Size { @data_count() + @group_count() }
+
+pub data Packet { frame: Frame, number: U24, piece: [u8] }
+
+pub fn Packet.to_bytes(self) -> List<u8> {
+  var bytes = List<u8>()
+  bytes.reserve(@frame.packet_size)
+  bytes.put_be16(u16(@frame.number))
+  put_be24(edit bytes, @frame.slot_count)
+  put_be24(edit bytes, @frame.slot_size)
+  bytes.push(u8(@frame.group_size))
+  put_be24(edit bytes, @number)
+  bytes.extend(@piece)
+  bytes.put_be32(crc.crc32(0, bytes))
+  bytes
+}
+
+// Returns none if the packet is bad.
+pub fn Packet.parse(bytes: [u8]) -> Packet? {
+  packet_size = try PacketSize.of(bytes.size)
+  end = packet_size - checksum_size
+  if bytes.load_be32(end) != crc.crc32(0, bytes[..end]) { return none }
+
+  frame = Frame {
+    number: bytes.load_be16(0),
+    slot_count: load_be24(bytes, 2),
+    slot_size: load_be24(bytes, 5),
+    group_size: bytes[8],
+    packet_size,
+  }
+
+  number = load_be24(bytes, 9)
+  if number >= frame.packet_count() { return none }
+  Packet { frame, number, piece: bytes[header_size..end] }
+}
+
+fn put_be24(edit bytes: List<u8>, number: U24) {
+  bytes.push(u8(number / 0x1_0000))
+  bytes.put_be16(u16(number % 0x1_0000))
+}
+
+fn load_be24(bytes: [u8], at: Size) -> U24 {
+  require at + 3 <= bytes.size
+
+  Int(bytes[at]) * 0x1_0000 + bytes.load_be16(at + 1)
+}
