@@ -7,13 +7,15 @@
 
 pub module
 
-part encoder, decoder, receiver, promises
+part encoder, decoder, sender, receiver, promises
 part proofs/encoder, proofs/decoder, proofs/transfer, proofs/blame
 
 import ./bit_string { digits_of_bytes }
 import ./layout { Layout, skipping, turn_after }
 import ./offsets { Visit }
-import ./packet { Packet }
+import ./packet { Frame, FrameNumber, GroupSize, Packet, PacketSize, U24 }
+import ./pieces { Pieces }
+import ./repair
 
 pub type Bits = bit_string.Bits
 pub type Reader = bit_string.Reader

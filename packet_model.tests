@@ -19,3 +19,35 @@ pub fn with_checksum(body: [u8]) -> List<u8> {
 
   concat([body, field(register ^ 0xffff_ffff, 4)])
 }
+
+pub data Header { frame: Int, count: Size, slot_size: Size, group_size: Int }
+
+pub fn make_packet(header: Header, number: Int, piece: [u8]) -> List<u8> {
+  sizes = field(header.count, 3) + field(header.slot_size, 3) + field(header.group_size, 1)
+  with_checksum(concat([field(header.frame, 2), sizes, field(number, 3), piece]))
+}
+
+// Returns D and R.
+pub fn packet_counts(header: Header, piece_size: Int) -> (Int, Int) {
+  var data_count = 1, repair_count = 0
+  while 8 * data_count * piece_size < header.count * header.slot_size { data_count += 1 }
+  while header.group_size > 0 and repair_count * header.group_size < data_count {
+    repair_count += 1
+  }
+
+  (data_count, repair_count)
+}
+
+pub fn plain_send(header: Header, bytes: [u8], piece_size: Size) -> List<List<u8>> {
+  (data_count, repair_count) = packet_counts(header, piece_size)
+  var pieces = List.filled(data_count + repair_count, List.filled(piece_size, u8(0)))
+  for at, byte in bytes { pieces[at / piece_size][at % piece_size] = byte }
+  for repair in data_count..data_count + repair_count {
+    for member in 0..data_count {
+      if member % repair_count != repair % repair_count { continue }
+      for at in 0..piece_size { pieces[repair][at] ^= pieces[member][at] }
+    }
+  }
+
+  List.filled_by(pieces.size, number => make_packet(header, number, pieces[number]))
+}

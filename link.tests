@@ -1,0 +1,109 @@
+// Sending and receiving.
+import random
+import ./erec { Bits, SendError, Slots, send }
+import ./packet_model { Header, hex }
+
+fn write_word(word: Str) -> Bits {
+  var bits = Bits.new()
+  bits.put(word.size, 4)
+  for letter in word.bytes { bits.put(letter, 8) }
+  bits
+}
+
+fn five_words() -> List<Bits> {
+  ["a", "heron", "ate", "my", "sandwich"].map(word => write_word(word))
+}
+
+fn five_slots() -> Slots { erec.encode(five_words()) }
+
+fn five_packets() -> List<List<u8>> { send(five_slots(), 7, 24, 2) }
+
+fn zero_slots(count: Size, slot_size: Size) -> Slots {
+  Slots.of_bytes(List.filled((count * slot_size).ceil_div(8), u8(0)), count, slot_size)
+}
+
+test "five words make three data packets and two repair packets" {
+  expect five_packets() == [
+    hex("0007 000005 000023 02 000000 161da58daad0cae4 586a905c"),
+    hex("0007 000005 000023 02 000001 dcd85d194e936bc8 491071d5"),
+    hex("0007 000005 000023 02 000002 b70873616e640000 a1d40f75"),
+    hex("0007 000005 000023 02 000003 dcd85d194e936bc8 67e65953"),
+    hex("0007 000005 000023 02 000004 a115d6ecc4b4cae4 579992d7"),
+  ]
+  expect five_packets().all(packet => erec.frame_number_of(packet) == 7)
+}
+
+test "no slots still make a packet" {
+  expect send(erec.encode([]), 0, 17, 0) == [hex("000000000000000000000000000f744682")]
+}
+
+test "sending says which setting is out of range" {
+  for number in [-1, 65_536, Int.min_value(), Int.max_value()] {
+    expect send(five_slots(), number, 24, 2) fails SendError.frame_number(number)
+  }
+
+  for size in [16, 65_536, Int.min_value(), Int.max_value()] {
+    expect send(five_slots(), 7, size, 2) fails SendError.packet_size(size)
+  }
+
+  for size in [-1, 256, Int.min_value(), Int.max_value()] {
+    expect send(five_slots(), 7, 24, size) fails SendError.group_size(size)
+  }
+
+  expect send(five_slots(), 65_535, 65_535, 255).map(packet => packet.size) == [65_535, 65_535]
+  expect "{SendError.packet_size(16)}" == "packet size 16 isn't from 17 to 65,535"
+}
+
+test "sending says which number is too large for its field" {
+  expect send(zero_slots(16_777_216, 0), 7, 24, 2) fails :slot_count(16_777_216)
+  expect send(zero_slots(1, 16_777_216), 7, 24, 2) fails :slot_size(16_777_216)
+
+  // The data packets alone would fit.
+  expect send(zero_slots(8_388_609, 8), 7, 17, 1) fails :packet_number(16_777_217)
+
+  expect send(zero_slots(16_777_215, 0), 7, 24, 2).size == 2
+  expect send(zero_slots(1, 16_777_215), 7, 65_535, 0).size == 33
+}
+
+test "sending names the first of several faults" {
+  slots = zero_slots(16_777_216, 0)
+  expect send(slots, -1, -1, -1) fails :frame_number(-1)
+  expect send(slots, 7, -1, -1) fails :packet_size(-1)
+  expect send(slots, 7, 24, -1) fails :group_size(-1)
+}
+
+type Count = Int where 0 <= it <= 20
+type SlotSize = Int where 0 <= it <= 70
+type PieceSize = Int where 1 <= it <= 20
+type GroupSize = Int where 0 <= it <= 6
+
+data Shape {
+  frame: u16,
+  count: Count,
+  slot_size: SlotSize,
+  piece_size: PieceSize,
+  group_size: GroupSize,
+}
+
+fn Shape.header(self) -> Header {
+  Header { frame: @frame, count: @count, slot_size: @slot_size, group_size: @group_size }
+}
+
+fn random_bytes(edit rng: random.Rng, size: Size) -> List<u8> {
+  List.filled_by(size, _ => u8(rng.below(256)))
+}
+
+fn Shape.random_slots(self, edit rng: random.Rng) -> Slots {
+  Slots.of_bytes(random_bytes(edit rng, (@count * @slot_size).ceil_div(8)), @count, @slot_size)
+}
+
+fn Shape.packets_of(self, slots: Slots) -> List<List<u8>> {
+  send(slots, @frame, @piece_size + 16, @group_size)
+}
+
+test "any slots are sent as the model says" (shape: Shape, seed: Int) {
+  var rng = random.new(seed)
+  slots = shape.random_slots(edit rng)
+  expect shape.packets_of(slots)
+    == packet_model.plain_send(shape.header(), slots.to_bytes(), shape.piece_size)
+}
