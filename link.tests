@@ -1,7 +1,7 @@
 // Sending and receiving.
 import random
-import ./erec { Bits, SendError, Slots, send }
-import ./packet_model { Header, hex }
+import ./erec { Bits, Item, Received, SendError, Slots, Suspect, receive, send }
+import ./packet_model { Header, hex, make_packet }
 
 fn write_word(word: Str) -> Bits {
   var bits = Bits.new()
@@ -106,4 +106,87 @@ test "any slots are sent as the model says" (shape: Shape, seed: Int) {
   slots = shape.random_slots(edit rng)
   expect shape.packets_of(slots)
     == packet_model.plain_send(shape.header(), slots.to_bytes(), shape.piece_size)
+}
+
+fn receive_five(numbers: [Int]) -> Received {
+  packets = five_packets()
+  receive(numbers.map(number => packets[number]), 7, 5, 22)
+}
+
+fn whole(slots: Slots, rebuilt: Size) -> Received {
+  Received { slots, damaged: [], rebuilt, missing: 0 }
+}
+
+fn decode_words(received: Received) -> List<Item> {
+  erec.decode(
+    received.slots,
+    received.damaged,
+    (_, edit reader) => reader.skip(8 * reader.unsigned(4)),
+  )
+}
+
+test "the data packets alone give the slots" {
+  received = receive_five([0, 1, 2])
+  expect received == whole(five_slots(), 0)
+  expect decode_words(received) == five_words().map(word => Item.intact(word))
+}
+
+test "a missing piece is zeros, and its slots are listed" {
+  received = receive_five([0, 1, 3])
+  slots = Slots.of_bytes(hex("161da58daad0cae4dcd85d194e936bc8000000000000"), 5, 35)
+  expect received == Received { slots, damaged: [3, 4], rebuilt: 0, missing: 1 }
+
+  items = decode_words(received)
+  expect items[0] == :intact(write_word("a")) and items[2] == :intact(write_word("ate"))
+  expect items[1] is :suspect(Suspect { trusted_size: 35, .. })
+  expect items[3..].all(item => item is :suspect(Suspect { trusted_size: 0, .. }))
+}
+
+test "a frame of no slots is within limits of 0" {
+  arrivals: List<List<u8>> = [hex("000000000000000000000000000f744682")]
+  expect receive(arrivals, 0, 0, 0) == whole(erec.encode([]), 0)
+  expect receive(arrivals, 0, -1, 0) fails :too_large
+  expect receive(arrivals, 0, 0, -1) fails :too_large
+}
+
+test "receiving fails if no packet of the frame remains" {
+  expect receive([], 7, 5, 22) fails :no_packets
+  expect receive([[], hex("0007")], 7, 5, 22) fails :no_packets
+  expect receive(five_packets(), each(8, -1, 65_536 + 7), each(5, 4), 22) fails :no_packets
+}
+
+test "a frame that exceeds either limit is refused" {
+  expect receive(five_packets(), 7, 4, 22) fails :too_large
+  expect receive(five_packets(), 7, 5, 21) fails :too_large
+
+  // This claims 35 terabytes.
+  forged = hex("0007ffffffffffff0000000000996600e2")
+  expect receive([forged], 7, each(1_000_000, Int.max_value()), 10_000_000) fails :too_large
+}
+
+test "packets that differ conflict, wherever they come and whatever the limits" {
+  header = Header { frame: 7, count: 5, slot_size: 35, group_size: 2 }
+  piece = hex("161da58daad0cae4")
+  other = each(
+    send(five_slots(), 7, 25, 2)[0],
+    make_packet(Header { ..header, count: 4 }, 0, piece),
+    make_packet(Header { ..header, slot_size: 34 }, 0, piece),
+    make_packet(Header { ..header, group_size: 1 }, 0, piece),
+    make_packet(header, 1, piece),
+    make_packet(header, 4, piece),
+    make_packet(header, 2, hex("b70873616e640001")),  // Only its filling differs.
+  )
+  var arrivals = five_packets()
+  arrivals.insert(each(0..6), other)
+  expect receive(arrivals, 7, each(5, 4), 22) fails :conflict
+}
+
+test "packets of different sizes conflict, even with different numbers" {
+  expect receive([five_packets()[0], send(five_slots(), 7, 25, 2)[1]], 7, 5, 22) fails :conflict
+}
+
+test "bad packets and other frames' packets conflict with nothing" {
+  past_its_end = make_packet(Header { frame: 7, count: 1, slot_size: 8, group_size: 0 }, 1, [0])
+  others = send(five_slots(), 8, 24, 2) + send(five_slots(), 8, 25, 2) + [past_its_end]
+  expect receive(others + five_packets() + others, 7, 5, 22) == whole(five_slots(), 0)
 }

@@ -38,6 +38,9 @@ pub fn Frame.group_count(self) -> Size {
 
 pub fn Frame.packet_count(self) -> Size { @data_count() + @group_count() }
 
+// Returns the number of the piece that holds a bit of the slots.
+pub fn Frame.piece_of_bit(self, at: Size) -> Size { at / 8 / @piece_size() }
+
 pub data Packet { frame: Frame, number: U24, piece: [u8] }
 
 pub fn Packet.to_bytes(self) -> List<u8> {

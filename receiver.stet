@@ -1,4 +1,82 @@
 part of erec
 
+// `slots` and `damaged` are ready for `decode`. The counts are of data pieces.
+pub data Received { slots: Slots, damaged: List<Int>, rebuilt: Size, missing: Size }
+
+// These are checked in this order.
+pub type ReceiveError = no_packets | conflict | too_large
+
+ReceiveError is Shown {
+  fn text(self) -> Text {
+    match self {
+      :no_packets => "no good packet of the frame arrived"
+      :conflict => "the frame's packets conflict"
+      :too_large => "the frame exceeds max_slots or max_bytes"
+    }
+  }
+}
+
 // Returns a packet's frame number, to sort arrivals by, or none if the packet is bad.
 pub fn frame_number_of(bytes: [u8]) -> Int? { Packet.parse(bytes)?.frame.number }
+
+// Returns a frame's slots from whatever arrived, in any order. Bad packets, other frames' packets
+// and exact repeats are ignored. `max_bytes` limits the slots' bytes, as `Slots.to_bytes` gives
+// them.
+pub fn receive(arrivals: [List<u8>], frame_number: Int, max_slots: Int, max_bytes: Int) -> Received
+    fails ReceiveError {
+  Gathered { frame, arrived } = gather(arrivals, frame_number)
+  if frame.slot_count > max_slots or frame.byte_count() > max_bytes { fail :too_large }
+  assemble(frame, arrived)
+}
+
+// A frame, and the piece of each of its packets that arrived, by the packet's number.
+data Gathered { frame: Frame, arrived: Map<Int, [u8]> }
+
+// The header hasn't met the limits yet, so nothing here may be sized by it.
+fn gather(arrivals: [List<u8>], frame_number: Int) -> Gathered fails ReceiveError {
+  var agreed: Frame? = none, arrived = Map<Int, [u8]>()
+  for bytes in arrivals {
+    Packet { frame, number, piece } = Packet.parse(bytes) else continue
+    if frame.number != frame_number { continue }
+    if agreed is some(earlier) and earlier != frame { fail :conflict }
+    if arrived.get(number) is some(earlier) and earlier != piece { fail :conflict }
+    agreed = frame
+    arrived[number] = piece
+  }
+
+  Gathered { frame: agreed else fail :no_packets, arrived }
+}
+
+fn assemble(frame: Frame, arrived: Map<Int, [u8]>) -> Received {
+  var pieces = Pieces.zeros(frame.packet_count(), frame.piece_size())
+  var is_lost = List.filled(frame.packet_count(), true)
+  for number, piece in arrived {
+    pieces.mix_in(number, piece)
+    is_lost[number] = false
+  }
+
+  slots = Slots.of_bytes(
+    pieces.bytes[..frame.byte_count()],
+    frame.slot_count,
+    frame.slot_size,
+  ) catch _ {
+    panic("the bytes were just measured")
+  }
+
+  missing = is_lost[..frame.data_count()].count(lost => lost)
+  Received { slots, damaged: damaged_slots(frame, is_lost), rebuilt: 0, missing }
+}
+
+// Returns the slots that have a bit in a lost piece. Neighbors share at most one piece, so the work
+// is linear in the slots and the pieces.
+fn damaged_slots(frame: Frame, is_lost: [Bool]) -> List<Int> {
+  if frame.slot_size == 0 { return [] }
+  var damaged = List<Int>()
+  for slot in 0..frame.slot_count {
+    first = frame.piece_of_bit(slot * frame.slot_size)
+    last = frame.piece_of_bit((slot + 1) * frame.slot_size - 1)
+    if is_lost[first..last + 1].has(true) { damaged.push(slot) }
+  }
+
+  damaged
+}
