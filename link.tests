@@ -1,7 +1,7 @@
 // Sending and receiving.
 import random
 import ./erec { Bits, Item, Received, SendError, Slots, Suspect, receive, send }
-import ./packet_model { Header, hex, make_packet }
+import ./packet_model { Header, Outcome, hex, make_packet }
 
 fn write_word(word: Str) -> Bits {
   var bits = Bits.new()
@@ -189,4 +189,126 @@ test "bad packets and other frames' packets conflict with nothing" {
   past_its_end = make_packet(Header { frame: 7, count: 1, slot_size: 8, group_size: 0 }, 1, [0])
   others = send(five_slots(), 8, 24, 2) + send(five_slots(), 8, 25, 2) + [past_its_end]
   expect receive(others + five_packets() + others, 7, 5, 22) == whole(five_slots(), 0)
+}
+
+test "a piece is rebuilt in each group that lacks one" {
+  received = receive_five([4, 2, 3, 2])
+  expect received == whole(five_slots(), 2)
+  expect decode_words(received) == five_words().map(word => Item.intact(word))
+}
+
+test "one repair packet is enough to receive a frame" {
+  received = receive_five([3])
+  slots = Slots.of_bytes(hex("0000000000000000dcd85d194e936bc8000000000000"), 5, 35)
+  expect received == Received { slots, damaged: [0, 1, 3, 4], rebuilt: 1, missing: 2 }
+  expect decode_words(received).filter(item => item is :intact(_)) == [:intact(write_word("ate"))]
+}
+
+test "a packet with any one bit flipped is ignored and rebuilt" {
+  for bit in 0..192 {
+    var arrivals = five_packets() + [[], send(five_slots(), 8, 24, 2)[1]]
+    arrivals[1][bit / 8] ^= u8(0x80) >> (bit % 8)
+    expect receive(arrivals, 7, 5, 22) == whole(five_slots(), 1)
+  }
+}
+
+fn expect_as_model(shape: Shape, sent: Slots, numbers: [Int], received: Received) {
+  Received { slots, damaged, rebuilt, missing } = received
+  expect Outcome { bytes: slots.to_bytes(), damaged, rebuilt, missing }
+    == packet_model.outcome(shape.header(), sent.to_bytes(), shape.piece_size, numbers)
+
+  // This is what a user relies on, with no use of the model.
+  expect slots.count == sent.count and slots.slot_size == sent.slot_size
+  for slot in 0..sent.count {
+    expect damaged.has(slot) or slots.slot(slot) == sent.slot(slot)
+  }
+}
+
+test "whatever is lost, repeated, reordered or corrupted, the unlisted slots are as sent" (
+  shape: Shape,
+  seed: Int,
+) {
+  var rng = random.new(seed), numbers = List<Int>(), arrivals = List<List<u8>>()
+  sent = shape.random_slots(edit rng)
+  loss_percent = rng.below(70)
+  for number, packet in shape.packets_of(sent) {
+    var corrupted = copy packet
+    corrupted[rng.below(packet.size)] ^= u8(1 + rng.below(255))
+    arrivals.push(corrupted)
+    if rng.below(100) < loss_percent { continue }
+    numbers.push(number)
+    for _ in 0..=rng.below(3) { arrivals.push(packet) }
+  }
+
+  rng.shuffle(edit arrivals)
+  if numbers.is_empty() {
+    expect receive(arrivals, shape.frame, sent.count, sent.to_bytes().size) fails :no_packets
+  } else {
+    expect_as_model(
+      shape,
+      sent,
+      numbers,
+      receive(arrivals, shape.frame, sent.count, sent.to_bytes().size),
+    )
+  }
+}
+
+test "every choice of a small frame's packets is received as the model says" {
+  (count, slot_size) = each((0, 9), (3, 0), (1, 70), (5, 16), (7, 11), (20, 3))
+  shape = Shape { frame: 7, count, slot_size, piece_size: 2, group_size: each(0, 1, 2, 3, 6) }
+  var rng = random.new(1)
+  sent = shape.random_slots(edit rng)
+  packets = shape.packets_of(sent)
+  for choice in 1..(1 << packets.size) {
+    numbers =
+      List.filled_by(packets.size, number => number).filter(number => (choice >> number) & 1 == 1)
+    expect_as_model(
+      shape,
+      sent,
+      numbers,
+      receive(numbers.map(number => packets[number]), 7, 20, 10),
+    )
+  }
+}
+
+test "losing any R packets in a row costs nothing" (shape: Shape, seed: Int) {
+  var rng = random.new(seed)
+  sent = shape.random_slots(edit rng)
+  packets = shape.packets_of(sent)
+  (data_count, repair_count) = packet_model.packet_counts(shape.header(), shape.piece_size)
+  for first in 0..=data_count {
+    var arrivals = copy packets
+    arrivals.remove_range(first, first + repair_count)
+    expect receive(arrivals, shape.frame, sent.count, sent.to_bytes().size)
+      == whole(sent, min(repair_count, data_count - first))
+  }
+}
+
+test "the largest group is rebuilt after one loss, and not after all but one" {
+  var rng = random.new(1)
+  sent = Slots.of_bytes(random_bytes(edit rng, 255), 255, 8)
+  packets = send(sent, 7, 17, 255)
+  expect receive(packets[1..], 7, 255, 255) == whole(sent, 1)
+  expect receive(packets[255..], 7, 255, 255) is Received { rebuilt: 0, missing: 255, .. }
+}
+
+test "forged pieces give slots that are within the limits and can be decoded" (
+  shape: Shape,
+  max_slots: Count,
+  max_bytes: u8,
+  seed: Int,
+) {
+  var rng = random.new(seed), arrivals = List<List<u8>>()
+  for number in 0..40 {
+    piece = random_bytes(edit rng, shape.piece_size)
+    if number == 0 or rng.below(4) > 0 { arrivals.push(make_packet(shape.header(), number, piece)) }
+  }
+
+  if shape.count > max_slots or shape.count * shape.slot_size > 8 * Int(max_bytes) {
+    expect receive(arrivals, shape.frame, max_slots, max_bytes) fails :too_large
+  } else {
+    received = receive(arrivals, shape.frame, max_slots, max_bytes)
+    expect received.slots.to_bytes().size <= max_bytes
+      and decode_words(received).size == shape.count
+  }
 }

@@ -51,3 +51,32 @@ pub fn plain_send(header: Header, bytes: [u8], piece_size: Size) -> List<List<u8
 
   List.filled_by(pieces.size, number => make_packet(header, number, pieces[number]))
 }
+
+pub data Outcome { bytes: List<u8>, damaged: List<Int> = [], rebuilt: Size = 0, missing: Size = 0 }
+
+// What should be received if just these numbers arrive. It starts from the bytes that were sent, so
+// it needs no exclusive-or.
+pub fn outcome(header: Header, bytes: [u8], piece_size: Size, arrived: [Int]) -> Outcome {
+  (data_count, repair_count) = packet_counts(header, piece_size)
+  lost = List
+    .filled_by(data_count + repair_count, number => number)
+    .filter(number => not arrived.has(number))
+  var expected = Outcome { bytes }
+  for number in lost {
+    if number >= data_count { continue }
+    if repair_count > 0
+        and lost.count(other => other % repair_count == number % repair_count) == 1 {
+      expected.rebuilt += 1
+      continue
+    }
+
+    expected.missing += 1
+    for bit in 8 * piece_size * number
+        ..min(8 * piece_size * (number + 1), header.count * header.slot_size) {
+      expected.bytes[bit / 8] = 0
+      expected.damaged.push_unique(bit / header.slot_size)
+    }
+  }
+
+  expected
+}

@@ -55,6 +55,7 @@ fn assemble(frame: Frame, arrived: Map<Int, [u8]>) -> Received {
     is_lost[number] = false
   }
 
+  rebuilt = repair.rebuild(edit pieces, edit is_lost, frame.group_count())
   slots = Slots.of_bytes(
     pieces.bytes[..frame.byte_count()],
     frame.slot_count,
@@ -64,7 +65,7 @@ fn assemble(frame: Frame, arrived: Map<Int, [u8]>) -> Received {
   }
 
   missing = is_lost[..frame.data_count()].count(lost => lost)
-  Received { slots, damaged: damaged_slots(frame, is_lost), rebuilt: 0, missing }
+  Received { slots, damaged: damaged_slots(frame, is_lost), rebuilt, missing }
 }
 
 // Returns the slots that have a bit in a lost piece. Neighbors share at most one piece, so the work

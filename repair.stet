@@ -11,3 +11,32 @@ pub fn add_repairs(edit pieces: Pieces, group_count: Size) {
     pieces.mix_in(index, parities.piece(index % group_count))
   }
 }
+
+// Rebuilds each data piece that's the only lost piece of its group, and returns how many that was.
+// Lost pieces have to be zeros.
+pub fn rebuild(edit pieces: Pieces, edit is_lost: List<Bool>, group_count: Size) -> Size {
+  if group_count == 0 { return 0 }
+  losses = count_losses(is_lost, group_count)
+  parities = pieces.parities(group_count)
+  var rebuilt = 0
+  for index in 0..pieces.count - group_count {
+    group = index % group_count
+    if is_lost[index] and losses[group] == 1 {
+      pieces.mix_in(index, parities.piece(group))
+      is_lost[index] = false
+      rebuilt += 1
+    }
+  }
+
+  rebuilt
+}
+
+// Returns how many pieces each group has lost.
+fn count_losses(is_lost: [Bool], group_count: Size) -> List<Int> {
+  var losses = List.filled(group_count, 0)
+  for index, lost in is_lost {
+    if lost { losses[index % group_count] += 1 }
+  }
+
+  losses
+}
