@@ -29,10 +29,18 @@ pub fn Frame.piece_size(self) -> Size { @packet_size - overhead }
 // Returns how many bytes the slots take.
 pub fn Frame.byte_count(self) -> Size { (@slot_count * @slot_size).ceil_div(8) }
 
-pub fn Frame.data_count(self) -> Size { max(@byte_count().ceil_div(@piece_size()), 1) }
+pub fn Frame.data_count(self) -> Size {
+  // As few as hold the slots, but at least one.
+  claim result >= 1 and result * @piece_size() >= @byte_count()
+  claim result == 1 or (result - 1) * @piece_size() < @byte_count()
+
+  max(@byte_count().ceil_div(@piece_size()), 1)
+}
 
 // Returns the number of groups, each of which has one repair packet.
 pub fn Frame.group_count(self) -> Size {
+  claim result <= @data_count() and (result == 0) == (@group_size == 0)
+
   if @group_size == 0 { 0 } else { @data_count().ceil_div(@group_size) }
 }
 

@@ -24,6 +24,15 @@ pub fn frame_number_of(bytes: [u8]) -> Int? { Packet.parse(bytes)?.frame.number 
 // them.
 pub fn receive(arrivals: [List<u8>], frame_number: Int, max_slots: Int, max_bytes: Int) -> Received
     fails ReceiveError {
+  // No bytes make it crash, hang or return more than the limits.
+  claim never panics
+  claim terminates
+  claim if succeeds {
+    result.slots.count <= max_slots and result.slots.count * result.slots.slot_size <= 8 * max_bytes
+  }
+
+  claim if succeeds { are_ascending_below(result.damaged, result.slots.count) }
+
   Gathered { frame, arrived } = gather(arrivals, frame_number)
   if frame.slot_count > max_slots or frame.byte_count() > max_bytes { fail :too_large }
   assemble(frame, arrived)
@@ -32,10 +41,21 @@ pub fn receive(arrivals: [List<u8>], frame_number: Int, max_slots: Int, max_byte
 // A frame, and the piece of each of its packets that arrived, by the packet's number.
 data Gathered { frame: Frame, arrived: Map<Int, [u8]> }
 
+spec fn fit_frame(arrived: Map<Int, [u8]>, frame: Frame) -> Bool {
+  every number, piece in arrived {
+    0 <= number < min(frame.packet_count(), 1 << 24) and piece.size == frame.piece_size()
+  }
+}
+
 // The header hasn't met the limits yet, so nothing here may be sized by it.
 fn gather(arrivals: [List<u8>], frame_number: Int) -> Gathered fails ReceiveError {
+  claim if succeeds { fit_frame(result.arrived, result.frame) }
+  claim never panics
+
   var agreed: Frame? = none, arrived = Map<Int, [u8]>()
   for bytes in arrivals {
+    invariant if agreed is some(frame) { fit_frame(arrived, frame) } else { arrived.is_empty() }
+
     Packet { frame, number, piece } = Packet.parse(bytes) else continue
     if frame.number != frame_number { continue }
     if agreed is some(earlier) and earlier != frame { fail :conflict }
@@ -48,6 +68,11 @@ fn gather(arrivals: [List<u8>], frame_number: Int) -> Gathered fails ReceiveErro
 }
 
 fn assemble(frame: Frame, arrived: Map<Int, [u8]>) -> Received {
+  proved require fit_frame(arrived, frame)
+  claim result.slots.count == frame.slot_count and result.slots.slot_size == frame.slot_size
+  claim are_ascending_below(result.damaged, frame.slot_count)
+  claim never panics
+
   var pieces = Pieces.zeros(frame.packet_count(), frame.piece_size())
   var is_lost = List.filled(frame.packet_count(), true)
   for number, piece in arrived {
@@ -71,9 +96,15 @@ fn assemble(frame: Frame, arrived: Map<Int, [u8]>) -> Received {
 // Returns the slots that have a bit in a lost piece. Neighbors share at most one piece, so the work
 // is linear in the slots and the pieces.
 fn damaged_slots(frame: Frame, is_lost: [Bool]) -> List<Int> {
+  proved require is_lost.size == frame.packet_count()
+  claim are_ascending_below(result, frame.slot_count)
+  claim never panics
+
   if frame.slot_size == 0 { return [] }
   var damaged = List<Int>()
   for slot in 0..frame.slot_count {
+    invariant are_ascending_below(damaged, slot)
+
     first = frame.piece_of_bit(slot * frame.slot_size)
     last = frame.piece_of_bit((slot + 1) * frame.slot_size - 1)
     if is_lost[first..last + 1].has(true) { damaged.push(slot) }

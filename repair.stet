@@ -5,6 +5,10 @@ import ./pieces { Pieces }
 
 // Fills in the repair pieces, which come last and have to be zeros.
 pub fn add_repairs(edit pieces: Pieces, group_count: Size) {
+  require group_count <= pieces.count
+  claim pieces.count == old pieces.count and pieces.size == old pieces.size
+  claim never panics
+
   if group_count == 0 { return }
   parities = pieces.parities(group_count)
   for index in pieces.count - group_count..pieces.count {
@@ -15,6 +19,11 @@ pub fn add_repairs(edit pieces: Pieces, group_count: Size) {
 // Rebuilds each data piece that's the only lost piece of its group, and returns how many that was.
 // Lost pieces have to be zeros.
 pub fn rebuild(edit pieces: Pieces, edit is_lost: List<Bool>, group_count: Size) -> Size {
+  require group_count <= pieces.count, is_lost.size == pieces.count
+  claim pieces.count == old pieces.count and pieces.size == old pieces.size
+  claim is_lost.size == pieces.count
+  claim never panics
+
   if group_count == 0 { return 0 }
   losses = count_losses(is_lost, group_count)
   parities = pieces.parities(group_count)
@@ -33,8 +42,14 @@ pub fn rebuild(edit pieces: Pieces, edit is_lost: List<Bool>, group_count: Size)
 
 // Returns how many pieces each group has lost.
 fn count_losses(is_lost: [Bool], group_count: Size) -> List<Int> {
+  require group_count > 0
+  claim result.size == group_count
+  claim never panics
+
   var losses = List.filled(group_count, 0)
   for index, lost in is_lost {
+    invariant every count in losses { 0 <= count <= index }
+
     if lost { losses[index % group_count] += 1 }
   }
 

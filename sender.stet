@@ -26,6 +26,9 @@ SendError is Shown {
 // There's one repair packet for each `group_size` data packets, or none if that's 0.
 pub fn send(slots: Slots, frame_number: Int, packet_size: Int, group_size: Int) -> List<List<u8>>
     fails SendError {
+  claim never panics
+  claim terminates
+
   frame = Frame {
     number: FrameNumber.of(frame_number) else fail :frame_number(frame_number),
     packet_size: PacketSize.of(packet_size) else fail :packet_size(packet_size),
