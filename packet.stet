@@ -51,7 +51,31 @@ pub fn Frame.piece_of_bit(self, at: Size) -> Size { at / 8 / @piece_size() }
 
 pub data Packet { frame: Frame, number: U24, piece: [u8] }
 
+// The format, for claims.
+pub spec fn Packet.is_written_as(self, bytes: [u8]) -> Bool {
+  opaque
+
+  bytes.size == @frame.packet_size
+    and bytes[0] * 256 + bytes[1] == @frame.number
+    and three_bytes(bytes, 2) == @frame.slot_count
+    and three_bytes(bytes, 5) == @frame.slot_size
+    and bytes[8] == @frame.group_size
+    and three_bytes(bytes, 9) == @number
+    and bytes[12..bytes.size - 4] == @piece
+    and bytes.be32(bytes.size - 4) == crc.crc32_of(0, bytes[..bytes.size - 4])
+}
+
+spec fn three_bytes(bytes: [u8], at: Int) -> Int {
+  require 0 <= at <= bytes.size - 3
+
+  bytes[at] * 65_536 + bytes[at + 1] * 256 + bytes[at + 2]
+}
+
 pub fn Packet.to_bytes(self) -> List<u8> {
+  require @piece.size == @frame.piece_size()
+  claim @is_written_as(result)
+  claim never panics
+
   var bytes = List<u8>()
   bytes.reserve(@frame.packet_size)
   bytes.put_be16(u16(@frame.number))
@@ -66,6 +90,19 @@ pub fn Packet.to_bytes(self) -> List<u8> {
 
 // Returns none if the packet is bad.
 pub fn Packet.parse(bytes: [u8]) -> Packet? {
+  claim if result is some(packet) {
+    packet.is_written_as(bytes) and packet.number < packet.frame.packet_count()
+  }
+
+  claim every packet: Packet {
+    if packet.is_written_as(bytes) and packet.number < packet.frame.packet_count() {
+      result == packet
+    }
+  }
+
+  claim never panics
+  claim terminates
+
   packet_size = try PacketSize.of(bytes.size)
   end = packet_size - checksum_size
   if bytes.load_be32(end) != crc.crc32(0, bytes[..end]) { return none }
@@ -81,6 +118,20 @@ pub fn Packet.parse(bytes: [u8]) -> Packet? {
   number = load_be24(bytes, 9)
   if number >= frame.packet_count() { return none }
   Packet { frame, number, piece: bytes[header_size..end] }
+}
+
+// Changing any one byte of a good packet makes it bad.
+pub proof fn changed_byte_is_caught(bytes: [u8], at: Int, byte: u8) {
+  require Packet.parse(bytes) is not none, 0 <= at < bytes.size, byte != bytes[at]
+  claim Packet.parse(bytes.with_item_at(at, byte)) is none
+
+  end = bytes.size - checksum_size
+  if at < end {
+    prove bytes.with_item_at(at, byte)[..end] == bytes[..end].with_item_at(at, byte)
+    crc.crc32_shows_change(0, bytes[..end], at, byte)
+  } else {
+    prove bytes.with_item_at(at, byte)[..end] == bytes[..end]
+  }
 }
 
 fn put_be24(edit bytes: List<u8>, number: U24) {

@@ -17,7 +17,12 @@ ReceiveError is Shown {
 }
 
 // Returns a packet's frame number, to sort arrivals by, or none if the packet is bad.
-pub fn frame_number_of(bytes: [u8]) -> Int? { Packet.parse(bytes)?.frame.number }
+pub fn frame_number_of(bytes: [u8]) -> Int? {
+  claim never panics
+  claim terminates
+
+  Packet.parse(bytes)?.frame.number
+}
 
 // Returns a frame's slots from whatever arrived, in any order. Bad packets, other frames' packets
 // and exact repeats are ignored. `max_bytes` limits the slots' bytes, as `Slots.to_bytes` gives
