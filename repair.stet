@@ -1,19 +1,65 @@
 // A frame's pieces are its data pieces and then one repair piece for each group. The repair piece
 // makes the exclusive-or of its whole group zero, so any one piece is the exclusive-or of the rest.
 
+part proofs/repair
+
 import ./pieces { Pieces }
+
+// Whether the exclusive-or of each group is zero.
+pub spec fn are_balanced(pieces: Pieces, group_count: Int) -> Bool {
+  every group in 0..group_count {
+    every at in 0..pieces.size { pieces.parity(group_count, group, at, pieces.count) == 0 }
+  }
+}
+
+// Whether these are the pieces that were sent, with zeros in place of the lost ones.
+pub spec fn are_left_of(pieces: Pieces, sent: Pieces, is_lost: [Bool]) -> Bool {
+  pieces.count == sent.count
+    and pieces.size == sent.size
+    and is_lost.size == sent.count
+    and every index in 0..sent.count {
+      every at in 0..sent.size {
+        pieces.byte(index, at) == if is_lost[index] { 0 } else { sent.byte(index, at) }
+      }
+    }
+}
+
+// Whether a piece is a data piece, and the only lost piece of its group.
+pub spec fn can_rebuild(is_lost: [Bool], group_count: Int, index: Int) -> Bool {
+  opaque
+
+  group_count > 0
+    and 0 <= index < is_lost.size - group_count
+    and is_lost[index]
+    and every other, lost in is_lost {
+      if lost and other % group_count == index % group_count { other == index }
+    }
+}
 
 // Fills in the repair pieces, which come last and have to be zeros.
 pub fn add_repairs(edit pieces: Pieces, group_count: Size) {
   require group_count <= pieces.count
+  proved require every index in pieces.count - group_count..pieces.count {
+    every at in 0..pieces.size { pieces.byte(index, at) == 0 }
+  }
+
   claim pieces.count == old pieces.count and pieces.size == old pieces.size
+  claim every index in 0..pieces.count - group_count {
+    every at in 0..pieces.size { pieces.byte(index, at) == (old pieces).byte(index, at) }
+  }
+
+  claim are_balanced(pieces, group_count)
   claim never panics
 
   if group_count == 0 { return }
   parities = pieces.parities(group_count)
   for index in pieces.count - group_count..pieces.count {
+    invariant has_repairs_before(old pieces, pieces, group_count, index)
+
     pieces.mix_in(index, parities.piece(index % group_count))
   }
+
+  proof repairs_balance_groups(old pieces, pieces, group_count)
 }
 
 // Rebuilds each data piece that's the only lost piece of its group, and returns how many that was.
@@ -22,6 +68,20 @@ pub fn rebuild(edit pieces: Pieces, edit is_lost: List<Bool>, group_count: Size)
   require group_count <= pieces.count, is_lost.size == pieces.count
   claim pieces.count == old pieces.count and pieces.size == old pieces.size
   claim is_lost.size == pieces.count
+  claim every index, lost in is_lost {
+    lost == ((old is_lost)[index] and not can_rebuild(old is_lost, group_count, index))
+  }
+
+  claim result == range_list(0, pieces.count - group_count)
+    .count(index => can_rebuild(old is_lost, group_count, index))
+
+  // No piece is rebuilt wrongly.
+  claim every sent: Pieces {
+    if are_balanced(sent, group_count) and are_left_of(old pieces, sent, old is_lost) {
+      are_left_of(pieces, sent, is_lost)
+    }
+  }
+
   claim never panics
 
   if group_count == 0 { return 0 }
@@ -29,6 +89,22 @@ pub fn rebuild(edit pieces: Pieces, edit is_lost: List<Bool>, group_count: Size)
   parities = pieces.parities(group_count)
   var rebuilt = 0
   for index in 0..pieces.count - group_count {
+    invariant every other, lost in is_lost {
+      lost
+        == ((old is_lost)[other]
+          and not (other < index and can_rebuild(old is_lost, group_count, other)))
+    }
+
+    invariant rebuilt
+      == range_list(0, index).count(other => can_rebuild(old is_lost, group_count, other))
+    invariant every sent: Pieces {
+      if are_balanced(sent, group_count) and are_left_of(old pieces, sent, old is_lost) {
+        are_left_of(pieces, sent, is_lost)
+      }
+    }
+
+    proof lone_loss_can_be_rebuilt(old is_lost, group_count, index)
+    proof lone_loss_is_the_parity(old pieces, old is_lost, group_count, index)
     group = index % group_count
     if is_lost[index] and losses[group] == 1 {
       pieces.mix_in(index, parities.piece(group))
@@ -44,11 +120,17 @@ pub fn rebuild(edit pieces: Pieces, edit is_lost: List<Bool>, group_count: Size)
 fn count_losses(is_lost: [Bool], group_count: Size) -> List<Int> {
   require group_count > 0
   claim result.size == group_count
+  claim every group, count in result {
+    count == losses_before(is_lost, group_count, group, is_lost.size)
+  }
+
   claim never panics
 
   var losses = List.filled(group_count, 0)
   for index, lost in is_lost {
-    invariant every count in losses { 0 <= count <= index }
+    invariant every group, count in losses {
+      count == losses_before(is_lost, group_count, group, index)
+    }
 
     if lost { losses[index % group_count] += 1 }
   }
