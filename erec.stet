@@ -7,14 +7,14 @@
 
 pub module
 
-part encoder, decoder, sender, receiver, promises
+part encoder, decoder, sender, receiver, promises, packet_promises
 part proofs/encoder, proofs/decoder, proofs/transfer, proofs/blame
 
 import ./bit_string { digits_of_bytes }
 import ./layout { Layout, skipping, turn_after }
 import ./offsets { Visit }
 import ./packet { Frame, FrameNumber, GroupSize, Packet, PacketSize, U24 }
-import ./pieces { Pieces }
+import ./pieces { Pieces, byte_is_in_a_piece }
 import ./repair
 
 pub type Bits = bit_string.Bits

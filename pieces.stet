@@ -10,6 +10,11 @@ pub spec fn Pieces.byte(self, index: Int, at: Int) -> u8 {
   @bytes.get(index * @size + at) else 0
 }
 
+pub proof fn byte_is_in_a_piece(pieces: Pieces, at: Int) {
+  require 0 <= at < pieces.bytes.size
+  claim pieces.size > 0 and pieces.bytes[at] == pieces.byte(at / pieces.size, at % pieces.size)
+}
+
 // The exclusive-or of one byte of each of a group's pieces that come before `end`.
 pub spec fn Pieces.parity(self, group_count: Int, group: Int, at: Int, end: Int) -> u8 {
   if end <= 0 or group_count <= 0 { return 0 }

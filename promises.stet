@@ -1,4 +1,4 @@
-// The words that the public functions' claims are written in. None of this is compiled.
+// The words that the claims of `encode` and `decode` are written in. None of this is compiled.
 part of erec
 
 // Whether every bit of every item is where layout.stet says.
@@ -80,10 +80,4 @@ pub spec fn are_reported_with_cause(
     item is :intact(_)
       or any slot in damaged { Layout { items, count, slot_size }.depends_on(index, slot) }
   }
-}
-
-// Whether the list has only slots that exist, in ascending order and once each.
-pub spec fn are_ascending_below(slots: [Int], count: Int) -> Bool {
-  (every slot in slots { 0 <= slot < count })
-    and every at in 1..slots.size { slots[at - 1] < slots[at] }
 }

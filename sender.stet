@@ -26,6 +26,32 @@ SendError is Shown {
 // There's one repair packet for each `group_size` data packets, or none if that's 0.
 pub fn send(slots: Slots, frame_number: Int, packet_size: Int, group_size: Int) -> List<List<u8>>
     fails SendError {
+  claim if FrameNumber.of(frame_number) is none {
+    fails :frame_number(_)
+  } else if PacketSize.of(packet_size) is none {
+    fails :packet_size(_)
+  } else if GroupSize.of(group_size) is none {
+    fails :group_size(_)
+  } else if slots.count >= 1 << 24 {
+    fails :slot_count(_)
+  } else if slots.slot_size >= 1 << 24 {
+    fails :slot_size(_)
+  } else {
+    asked = Frame {
+      number: frame_number,
+      slot_count: slots.count,
+      slot_size: slots.slot_size,
+      group_size,
+      packet_size,
+    }
+
+    if asked.packet_count() > 1 << 24 {
+      fails :packet_number(_)
+    } else {
+      succeeds and any all: Pieces { Sending { slots, frame: asked, pieces: all }.gave(result) }
+    }
+  }
+
   claim never panics
   claim terminates
 
@@ -40,10 +66,31 @@ pub fn send(slots: Slots, frame_number: Int, packet_size: Int, group_size: Int) 
   last = frame.packet_count() - 1
   if U24.of(last) is none { fail :packet_number(last) }
 
-  var pieces = Pieces.of_bytes(slots.to_bytes(), frame.packet_count(), frame.piece_size())
-  repair.add_repairs(edit pieces, frame.group_count())
-  List.filled_by(
+  pieces = cut(slots, frame)
+  packets = List.filled_by(
     pieces.count,
     number => Packet { frame, number, piece: pieces.piece(number) }.to_bytes(),
   )
+  prove Sending { slots, frame, pieces }.gave(packets)
+  packets
+}
+
+// Returns the data pieces and then the repair pieces.
+fn cut(slots: Slots, frame: Frame) -> Pieces {
+  proved require frame.slot_count == slots.count, frame.slot_size == slots.slot_size
+  claim result.count == frame.packet_count() and result.size == frame.piece_size()
+  claim Sending { slots, frame, pieces: result }.is_right()
+  claim never panics
+
+  var pieces = Pieces.of_bytes(slots.to_bytes(), frame.packet_count(), frame.piece_size())
+  spec bare = pieces
+  repair.add_repairs(edit pieces, frame.group_count())
+  prove every at in 0..frame.data_count() * frame.piece_size() {
+    pieces.bytes[at] == bare.bytes[at]
+  } by {
+    byte_is_in_a_piece(pieces, at)
+    byte_is_in_a_piece(bare, at)
+  }
+
+  pieces
 }
