@@ -8,7 +8,7 @@
 pub module
 
 part encoder, decoder, sender, receiver, promises, packet_promises
-part proofs/encoder, proofs/decoder, proofs/transfer, proofs/blame
+part proofs/encoder, proofs/decoder, proofs/transfer, proofs/blame, proofs/receiver
 
 import ./bit_string { digits_of_bytes }
 import ./layout { Layout, skipping, turn_after }

@@ -35,3 +35,35 @@ internal spec fn are_ascending_below(slots: [Int], count: Int) -> Bool {
   (every slot in slots { 0 <= slot < count })
     and every at in 1..slots.size { slots[at - 1] < slots[at] }
 }
+
+// The packet, unless it's bad or another frame's.
+internal spec fn kept(bytes: List<u8>, frame_number: Int) -> Packet? {
+  opaque
+
+  claim if result is some(given) {
+    given.frame.number == frame_number
+      and given.number < given.frame.packet_count()
+      and given.piece.size == given.frame.piece_size()
+  }
+
+  if bytes.size > 65_535 { return none }  // A proof's list could be too long to pass to code.
+  given = try Packet.parse(bytes)
+  if given.frame.number == frame_number { given } else { none }
+}
+
+// Whether a packet of just this frame, with all its sizes, arrived.
+internal spec fn has_frame(arrivals: [List<u8>], frame_number: Int, frame: Frame) -> Bool {
+  any bytes in arrivals {
+    kept(bytes, frame_number) is some(given) and given.frame == frame
+  }
+}
+
+internal spec fn has_conflict(arrivals: [List<u8>], frame_number: Int) -> Bool {
+  any first in arrivals {
+    any second in arrivals {
+      kept(first, frame_number) is some(a)
+        and kept(second, frame_number) is some(b)
+        and (a.frame != b.frame or (a.number == b.number and a.piece != b.piece))
+    }
+  }
+}

@@ -38,6 +38,22 @@ pub fn receive(arrivals: [List<u8>], frame_number: Int, max_slots: Int, max_byte
 
   claim if succeeds { are_ascending_below(result.damaged, result.slots.count) }
 
+  claim if every bytes in arrivals { kept(bytes, frame_number) is none } {
+    fails :no_packets
+  } else if has_conflict(arrivals, frame_number) {
+    fails :conflict
+  } else {
+    every given: Frame {
+      if has_frame(arrivals, frame_number, given) {
+        if given.slot_count > max_slots or given.slot_count * given.slot_size > 8 * max_bytes {
+          fails :too_large
+        } else {
+          succeeds
+        }
+      }
+    }
+  }
+
   Gathered { frame, arrived } = gather(arrivals, frame_number)
   if frame.slot_count > max_slots or frame.byte_count() > max_bytes { fail :too_large }
   assemble(frame, arrived)
@@ -46,23 +62,33 @@ pub fn receive(arrivals: [List<u8>], frame_number: Int, max_slots: Int, max_byte
 // A frame, and the piece of each of its packets that arrived, by the packet's number.
 data Gathered { frame: Frame, arrived: Map<Int, [u8]> }
 
-spec fn fit_frame(arrived: Map<Int, [u8]>, frame: Frame) -> Bool {
-  every number, piece in arrived {
-    0 <= number < min(frame.packet_count(), 1 << 24) and piece.size == frame.piece_size()
-  }
-}
-
 // The header hasn't met the limits yet, so nothing here may be sized by it.
 fn gather(arrivals: [List<u8>], frame_number: Int) -> Gathered fails ReceiveError {
+  claim if every bytes in arrivals { kept(bytes, frame_number) is none } {
+    fails :no_packets
+  } else if has_conflict(arrivals, frame_number) {
+    fails :conflict
+  } else {
+    succeeds
+  }
+
   claim if succeeds { fit_frame(result.arrived, result.frame) }
+  claim if succeeds { has_frame(arrivals, frame_number, result.frame) }
+  claim if succeeds {
+    are_gathered(arrivals, frame_number, result.frame, result.arrived)
+  }
+
   claim never panics
 
   var agreed: Frame? = none, arrived = Map<Int, [u8]>()
-  for bytes in arrivals {
+  for done, bytes in arrivals {
+    invariant are_gathered(arrivals[..done], frame_number, agreed, arrived)
+    invariant if agreed is some(frame) { has_frame(arrivals, frame_number, frame) }
     invariant if agreed is some(frame) { fit_frame(arrived, frame) } else { arrived.is_empty() }
 
     Packet { frame, number, piece } = Packet.parse(bytes) else continue
     if frame.number != frame_number { continue }
+    prove kept(bytes, frame_number) == Packet { frame, number, piece }
     if agreed is some(earlier) and earlier != frame { fail :conflict }
     if arrived.get(number) is some(earlier) and earlier != piece { fail :conflict }
     agreed = frame
