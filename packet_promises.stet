@@ -67,3 +67,61 @@ internal spec fn has_conflict(arrivals: [List<u8>], frame_number: Int) -> Bool {
     }
   }
 }
+
+// For each of a frame's packets, whether no good copy of it arrived.
+internal spec fn losses(arrivals: [List<u8>], frame: Frame) -> [Bool] {
+  opaque
+
+  claim result.size == frame.packet_count()
+  claim every number, lost in result { lost == not has_number(arrivals, frame.number, number) }
+
+  range_list(0, frame.packet_count()).map(number => not has_number(arrivals, frame.number, number))
+}
+
+internal spec fn has_number(arrivals: [List<u8>], frame_number: Int, number: Int) -> Bool {
+  any bytes in arrivals {
+    kept(bytes, frame_number) is some(given) and given.number == number
+  }
+}
+
+// For each of a frame's pieces, whether it's lost and can't be rebuilt.
+internal spec fn still_missing(frame: Frame, is_lost: [Bool]) -> [Bool] {
+  opaque
+
+  claim result.size == is_lost.size
+  claim every number, missing in result {
+    missing == (is_lost[number] and not repair.can_rebuild(is_lost, frame.group_count(), number))
+  }
+
+  range_list(0, is_lost.size)
+    .map(number => is_lost[number] and not repair.can_rebuild(is_lost, frame.group_count(), number))
+}
+
+internal spec fn has_missing_bit(frame: Frame, is_missing: [Bool], slot: Int) -> Bool {
+  opaque
+
+  any at in slot * frame.slot_size..(slot + 1) * frame.slot_size {
+    is_missing.get(at / 8 / frame.piece_size()) == true
+  }
+}
+
+// Whether the sizes, the counts and the damaged list are just what these losses call for.
+internal spec fn Received.reports(self, frame: Frame, is_lost: [Bool]) -> Bool {
+  is_missing = still_missing(frame, is_lost)
+  is_lost.size == frame.packet_count()
+    and @slots.count == frame.slot_count
+    and @slots.slot_size == frame.slot_size
+    and @rebuilt == range_list(0, frame.data_count())
+      .count(number => repair.can_rebuild(is_lost, frame.group_count(), number))
+    and @missing == is_missing[..frame.data_count()].count(missing => missing)
+    and every slot in 0..frame.slot_count {
+      @damaged.has(slot) == has_missing_bit(frame, is_missing, slot)
+    }
+}
+
+// Whether every arrival is one of its packets, a bad packet or another frame's.
+internal spec fn Sending.explains(self, arrivals: [List<u8>], frame_number: Int) -> Bool {
+  @is_right() and every bytes in arrivals {
+    if kept(bytes, frame_number) is some(given) { @has(given) }
+  }
+}

@@ -48,14 +48,26 @@ pub fn receive(arrivals: [List<u8>], frame_number: Int, max_slots: Int, max_byte
         if given.slot_count > max_slots or given.slot_count * given.slot_size > 8 * max_bytes {
           fails :too_large
         } else {
-          succeeds
+          succeeds and result.reports(given, losses(arrivals, given))
         }
       }
     }
   }
 
+  // Every slot that isn't listed is exactly as sent.
+  claim every sending: Sending {
+    if succeeds and sending.explains(arrivals, frame_number) {
+      result.slots.match_outside(sending.slots, result.damaged)
+    }
+  }
+
   Gathered { frame, arrived } = gather(arrivals, frame_number)
   if frame.slot_count > max_slots or frame.byte_count() > max_bytes { fail :too_large }
+  prove absent_from(arrived, frame) == losses(arrivals, frame)
+  prove every sending: Sending {
+    if sending.explains(arrivals, frame_number) { sending.led_to(frame, arrived) }
+  }
+
   assemble(frame, arrived)
 }
 
@@ -100,28 +112,47 @@ fn gather(arrivals: [List<u8>], frame_number: Int) -> Gathered fails ReceiveErro
 
 fn assemble(frame: Frame, arrived: Map<Int, [u8]>) -> Received {
   proved require fit_frame(arrived, frame)
-  claim result.slots.count == frame.slot_count and result.slots.slot_size == frame.slot_size
+  claim result.reports(frame, absent_from(arrived, frame))
   claim are_ascending_below(result.damaged, frame.slot_count)
+  claim every sending: Sending {
+    if sending.led_to(frame, arrived) { result.slots.match_outside(sending.slots, result.damaged) }
+  }
+
   claim never panics
 
   var pieces = Pieces.zeros(frame.packet_count(), frame.piece_size())
   var is_lost = List.filled(frame.packet_count(), true)
   for number, piece in arrived {
+    invariant every index, lost in is_lost { lost == (_rest.has(index) or not arrived.has(index)) }
+    invariant every sending: Sending {
+      if sending.led_to(frame, arrived) { repair.are_left_of(pieces, sending.pieces, is_lost) }
+    }
+
     pieces.mix_in(number, piece)
     is_lost[number] = false
   }
 
+  prove is_lost == absent_from(arrived, frame)
   rebuilt = repair.rebuild(edit pieces, edit is_lost, frame.group_count())
-  slots = Slots.of_bytes(
-    pieces.bytes[..frame.byte_count()],
-    frame.slot_count,
-    frame.slot_size,
-  ) catch _ {
+  prove is_lost == still_missing(frame, absent_from(arrived, frame))
+  bytes = pieces.bytes[..frame.byte_count()]
+  slots = Slots.of_bytes(bytes, frame.slot_count, frame.slot_size) catch _ {
     panic("the bytes were just measured")
   }
 
-  missing = is_lost[..frame.data_count()].count(lost => lost)
-  Received { slots, damaged: damaged_slots(frame, is_lost), rebuilt, missing }
+  prove slots.digits().is_prefix_of(digits_of_bytes(pieces.bytes))
+  damaged = damaged_slots(frame, is_lost)
+  prove every sending: Sending {
+    every slot in 0..slots.count {
+      if sending.led_to(frame, arrived) and not damaged.has(slot) {
+        slots.slot_digits(slot) == sending.slots.slot_digits(slot)
+      }
+    }
+  } by {
+    unlisted_slots_are_as_sent(sending, pieces, is_lost, slots, slot)
+  }
+
+  Received { slots, damaged, rebuilt, missing: is_lost[..frame.data_count()].count(lost => lost) }
 }
 
 // Returns the slots that have a bit in a lost piece. Neighbors share at most one piece, so the work
@@ -129,15 +160,21 @@ fn assemble(frame: Frame, arrived: Map<Int, [u8]>) -> Received {
 fn damaged_slots(frame: Frame, is_lost: [Bool]) -> List<Int> {
   proved require is_lost.size == frame.packet_count()
   claim are_ascending_below(result, frame.slot_count)
+  claim every slot in 0..frame.slot_count {
+    result.has(slot) == has_missing_bit(frame, is_lost, slot)
+  }
+
   claim never panics
 
   if frame.slot_size == 0 { return [] }
   var damaged = List<Int>()
   for slot in 0..frame.slot_count {
     invariant are_ascending_below(damaged, slot)
+    invariant every done in 0..slot { damaged.has(done) == has_missing_bit(frame, is_lost, done) }
 
     first = frame.piece_of_bit(slot * frame.slot_size)
     last = frame.piece_of_bit((slot + 1) * frame.slot_size - 1)
+    proof slot_spans_its_pieces(frame, is_lost, slot, first, last)
     if is_lost[first..last + 1].has(true) { damaged.push(slot) }
   }
 
