@@ -1,6 +1,11 @@
 // The rules that take several calls to state. This file is only here for its proofs.
+part proofs/link
+
 import ./bit_string
-import ./erec { Bits, Item, ReadError, Reader, Slots }
+import ./erec { Bits, Item, ReadError, Reader, ReceiveError, Received, Sending, Slots }
+import ./packet { Frame }
+import ./pieces { Pieces }
+import ./repair
 
 pub proof fn bits_survive_as_bytes(bits: Bits) {
   claim Bits.of_bytes(bits.to_bytes(), bits.size) == bits
@@ -116,4 +121,85 @@ pub fn measure_gamma(index: Size, reader: Reader) -> Size? {
   }
 
   erec.item_size(index, reader, (_, edit code) => code.skip(code.unary()))
+}
+
+// Whether `send` gives these packets for the slots, with the frame's settings.
+fn are_sent(packets: [List<u8>], slots: Slots, frame: Frame) -> Bool {
+  sent = erec.send(slots, frame.number, frame.packet_size, frame.group_size) catch _ {
+    return false
+  }
+
+  frame.slot_count == slots.count and frame.slot_size == slots.slot_size and sent == packets
+}
+
+// The link may lose, repeat and reorder the packets, and add bad ones and other frames' ones.
+pub fn receive_after_any_loss(
+  slots: Slots,
+  frame: Frame,
+  packets: [List<u8>],
+  arrivals: [List<u8>],
+  max_slots: Int,
+  max_bytes: Int,
+) -> Received fails ReceiveError {
+  proved require are_sent(packets, slots, frame)
+  proved require every bytes in arrivals {
+    packets.has(bytes) or erec.frame_number_of(bytes) != frame.number
+  }
+
+  proved require slots.count <= max_slots, slots.count * slots.slot_size <= 8 * max_bytes
+
+  // Any one packet is enough, and every slot that isn't listed is exactly as sent.
+  claim if any bytes in packets { arrivals.has(bytes) } { succeeds }
+  claim if succeeds { result.slots.match_outside(slots, result.damaged) }
+
+  // With repair on, it costs nothing to lose one packet from each group.
+  claim if frame.group_size > 0 and loses_one_per_group(packets, arrivals, frame.group_count()) {
+    succeeds and result.slots == slots and result.damaged.is_empty() and result.missing == 0
+  }
+
+  proof only_sent_packets_remain(slots, frame, packets, arrivals)
+  proof one_loss_per_group_is_repaired(frame, packets, arrivals)
+  received = erec.receive(arrivals, frame.number, max_slots, max_bytes)
+  prove received.slots.match_outside(slots, received.damaged)
+  prove if received.damaged.first() is some(slot) {
+    slot < slots.count
+      and erec.has_missing_bit(frame, erec.still_missing(frame, erec.losses(arrivals, frame)), slot)
+  }
+
+  proof matching_slots_are_equal(received.slots, slots)
+  received
+}
+
+// Whether no group loses more than one packet.
+spec fn loses_one_per_group(packets: [List<u8>], arrivals: [List<u8>], group_count: Int) -> Bool {
+  group_count > 0 and every a, first in packets {
+    every b, second in packets {
+      if not arrivals.has(first)
+          and not arrivals.has(second)
+          and a % group_count == b % group_count {
+        a == b
+      }
+    }
+  }
+}
+
+// So losing any R packets in a row costs nothing either.
+pub proof fn burst_loses_one_per_group(
+  packets: [List<u8>],
+  arrivals: [List<u8>],
+  group_count: Int,
+  first: Int,
+) {
+  require group_count > 0
+  require every number, bytes in packets {
+    arrivals.has(bytes) or first <= number < first + group_count
+  }
+
+  claim loses_one_per_group(packets, arrivals, group_count)
+
+  prove every a in max(first, 0)..first + group_count {
+    every b in max(first, 0)..first + group_count { a == b or a % group_count != b % group_count }
+  } by {
+    repair.neighbors_are_in_other_groups(a, b, group_count)
+  }
 }

@@ -18,6 +18,7 @@ ReceiveError is Shown {
 
 // Returns a packet's frame number, to sort arrivals by, or none if the packet is bad.
 pub fn frame_number_of(bytes: [u8]) -> Int? {
+  claim if Packet.parse(bytes) is some(good) { result == good.frame.number } else { result is none }
   claim never panics
   claim terminates
 
