@@ -126,12 +126,7 @@ pub proof fn changed_byte_is_caught(bytes: [u8], at: Int, byte: u8) {
   claim Packet.parse(bytes.with_item_at(at, byte)) is none
 
   end = bytes.size - checksum_size
-  if at < end {
-    prove bytes.with_item_at(at, byte)[..end] == bytes[..end].with_item_at(at, byte)
-    crc.crc32_shows_change(0, bytes[..end], at, byte)
-  } else {
-    prove bytes.with_item_at(at, byte)[..end] == bytes[..end]
-  }
+  if at < end { crc.crc32_shows_change(0, bytes[..end], at, byte) }
 }
 
 fn put_be24(edit bytes: List<u8>, number: U24) {

@@ -79,15 +79,6 @@ pub fn Pieces.parities(self, group_count: Size) -> Pieces {
   claim never panics
 
   var parities = Pieces.zeros(group_count, @size)
-  for index in 0..@count {
-    invariant every group in 0..group_count {
-      every at in 0..@size {
-        parities.byte(group, at) == @parity(group_count, group, at, index)
-      }
-    }
-
-    parities.mix_in(index % group_count, @piece(index))
-  }
-
+  for index in 0..@count { parities.mix_in(index % group_count, @piece(index)) }
   parities
 }

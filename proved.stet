@@ -5,7 +5,6 @@ import ./bit_string
 import ./erec { Bits, Item, ReadError, Reader, ReceiveError, Received, Sending, Slots }
 import ./packet { Frame }
 import ./pieces { Pieces }
-import ./repair
 
 pub proof fn bits_survive_as_bytes(bits: Bits) {
   claim Bits.of_bytes(bits.to_bytes(), bits.size) == bits
@@ -196,10 +195,4 @@ pub proof fn burst_loses_one_per_group(
   }
 
   claim loses_one_per_group(packets, arrivals, group_count)
-
-  prove every a in max(first, 0)..first + group_count {
-    every b in max(first, 0)..first + group_count { a == b or a % group_count != b % group_count }
-  } by {
-    repair.neighbors_are_in_other_groups(a, b, group_count)
-  }
 }

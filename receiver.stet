@@ -65,9 +65,6 @@ pub fn receive(arrivals: [List<u8>], frame_number: Int, max_slots: Int, max_byte
   Gathered { frame, arrived } = gather(arrivals, frame_number)
   if frame.slot_count > max_slots or frame.byte_count() > max_bytes { fail :too_large }
   prove absent_from(arrived, frame) == losses(arrivals, frame)
-  prove every sending: Sending {
-    if sending.explains(arrivals, frame_number) { sending.led_to(frame, arrived) }
-  }
 
   assemble(frame, arrived)
 }
@@ -141,7 +138,6 @@ fn assemble(frame: Frame, arrived: Map<Int, [u8]>) -> Received {
     panic("the bytes were just measured")
   }
 
-  prove slots.digits().is_prefix_of(digits_of_bytes(pieces.bytes))
   damaged = damaged_slots(frame, is_lost)
   prove every sending: Sending {
     every slot in 0..slots.count {
@@ -171,7 +167,6 @@ fn damaged_slots(frame: Frame, is_lost: [Bool]) -> List<Int> {
   var damaged = List<Int>()
   for slot in 0..frame.slot_count {
     invariant are_ascending_below(damaged, slot)
-    invariant every done in 0..slot { damaged.has(done) == has_missing_bit(frame, is_lost, done) }
 
     first = frame.piece_of_bit(slot * frame.slot_size)
     last = frame.piece_of_bit((slot + 1) * frame.slot_size - 1)

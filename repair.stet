@@ -95,8 +95,6 @@ pub fn rebuild(edit pieces: Pieces, edit is_lost: List<Bool>, group_count: Size)
           and not (other < index and can_rebuild(old is_lost, group_count, other)))
     }
 
-    invariant rebuilt
-      == range_list(0, index).count(other => can_rebuild(old is_lost, group_count, other))
     invariant every sent: Pieces {
       if are_balanced(sent, group_count) and are_left_of(old pieces, sent, old is_lost) {
         are_left_of(pieces, sent, is_lost)
@@ -128,10 +126,6 @@ fn count_losses(is_lost: [Bool], group_count: Size) -> List<Int> {
 
   var losses = List.filled(group_count, 0)
   for index, lost in is_lost {
-    invariant every group, count in losses {
-      count == losses_before(is_lost, group_count, group, index)
-    }
-
     if lost { losses[index % group_count] += 1 }
   }
 

@@ -67,12 +67,10 @@ pub fn send(slots: Slots, frame_number: Int, packet_size: Int, group_size: Int) 
   if U24.of(last) is none { fail :packet_number(last) }
 
   pieces = cut(slots, frame)
-  packets = List.filled_by(
+  List.filled_by(
     pieces.count,
     number => Packet { frame, number, piece: pieces.piece(number) }.to_bytes(),
   )
-  prove Sending { slots, frame, pieces }.gave(packets)
-  packets
 }
 
 // Returns the data pieces and then the repair pieces.

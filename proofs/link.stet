@@ -50,9 +50,6 @@ proof fn one_loss_per_group_is_repaired(frame: Frame, packets: [List<u8>], arriv
 
   if not loses_one_per_group(packets, arrivals, frame.group_count()) { return }
   prove every number in 0..frame.data_count() { not is_missing[number] }
-  prove every at in 0..frame.slot_count * frame.slot_size {
-    0 <= at / 8 / frame.piece_size() < frame.data_count()
-  }
 }
 
 proof fn matching_slots_are_equal(a: Slots, b: Slots) {

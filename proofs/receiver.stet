@@ -54,7 +54,6 @@ proof fn slot_spans_its_pieces(frame: Frame, is_missing: [Bool], slot: Int, firs
   prove every at in start..start + frame.slot_size { first <= at / 8 / frame.piece_size() <= last }
   if is_missing[first..last + 1].find(true) is some(found) {
     at = max(start, 8 * frame.piece_size() * (first + found))
-    prove start <= at < start + frame.slot_size and at / 8 / frame.piece_size() == first + found
     missing_bit_counts(frame, is_missing, slot, at)
   }
 }
@@ -77,6 +76,5 @@ proof fn unlisted_slots_are_as_sent(
   } by {
     byte_is_in_a_piece(pieces, at / 8)
     byte_is_in_a_piece(sending.pieces, at / 8)
-    prove pieces.bytes[at / 8] == sending.pieces.bytes[at / 8]
   }
 }

@@ -73,6 +73,8 @@ proof fn repairs_balance_groups(bare: Pieces, pieces: Pieces, group_count: Int) 
     every at in 0..pieces.size { pieces.parity(group_count, group, at, pieces.count) == 0 }
   } by {
     index = repair_index(bare.count, group_count, group)
+
+    // The group has no other repair piece, so just this one has changed.
     prove every other in bare.count - group_count..bare.count {
       other == index or other % group_count != group
     } by {
