@@ -4,8 +4,8 @@ import random
 import ../erec { Received, Slots }
 import ../packet { Frame, Packet }
 
-// This is about a hundred times what a call takes, so only a change in its growth should exceed it.
-const time_limit = 30s
+// This is many times what the slowest call takes, so only a change in its growth should exceed it.
+const time_limit = 60s
 
 data Mismatch { shape: Text }
 data TooSlow { shape: Text, ms: Int }
@@ -81,6 +81,9 @@ fn main() {
 
   only_one = Burst { packet_count: 34, first: 32, end: 33, rebuilt: 1 }
   try_burst("the most slots", random_slots(0xff_ffff, 1), 65_535, 255, only_one)
+
+  first_half = Burst { packet_count: 1 << 24, first: 0, end: 1 << 23, rebuilt: 1 << 23 }
+  try_burst("the most packets", random_slots(1 << 23, 8), 17, 1, first_half)
 
   try_lone_packet()
   try_refusal()
