@@ -27,7 +27,11 @@ pub data Frame {
 pub fn Frame.piece_size(self) -> Size { @packet_size - overhead }
 
 // Returns how many bytes the slots take.
-pub fn Frame.byte_count(self) -> Size { (@slot_count * @slot_size).ceil_div(8) }
+pub fn Frame.byte_count(self) -> Size {
+  claim 8 * (result - 1) < @slot_count * @slot_size <= 8 * result
+
+  (@slot_count * @slot_size).ceil_div(8)
+}
 
 pub fn Frame.data_count(self) -> Size {
   // As few as hold the slots, but at least one.
@@ -40,6 +44,7 @@ pub fn Frame.data_count(self) -> Size {
 // Returns the number of groups, each of which has one repair packet.
 pub fn Frame.group_count(self) -> Size {
   claim result <= @data_count() and (result == 0) == (@group_size == 0)
+  claim result == 0 or (result - 1) * @group_size < @data_count() <= result * @group_size
 
   if @group_size == 0 { 0 } else { @data_count().ceil_div(@group_size) }
 }
