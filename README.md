@@ -3,6 +3,8 @@ Fits self-ending bit strings into equal slots by tucking overflow into other slo
 
 When variable-length items are joined end to end, one error hides where all the later ones start. Here each item starts its own slot, and the excess of long items goes in the leftovers of short ones. That costs less than one bit of padding for each item. The method is Redmill and Kingsbury's error-resilient entropy code (EREC).
 
+It can also carry the slots over a link, in packets that check and repair themselves.
+
 ## Using it
 Add this folder to your project with `stet add DIR codecs/erec`.
 
@@ -61,11 +63,61 @@ It prints `a`, `(only 0 bits are sure)`, `ate`, `my` and `sandwich`.
 
 `item.bits()` gives the bits in any of these cases.
 
-**The package doesn't detect damage.** Use a checksum for each slot, or list the slots of a lost packet and put zeros in their place. Damage that you don't list still spares every item that fits its own undamaged slot, but it can leave a wrong item marked `:intact`.
+**Bare slots don't detect damage.** Send them as packets, as below. Or use a checksum for each slot, or list the slots of a lost packet and put zeros in their place. Damage that you don't list still spares every item that fits its own undamaged slot, but it can leave a wrong item marked `:intact`.
 
-**Send the count and the slot size safely,** as the bytes don't hold them. If they come from a stranger, check both with `Size.of`, since a number below 0 or above 2^56 panics. Limit the count too: any number of empty slots fits in no bytes, and `decode` needs about 70 bytes for each slot.
+**With bare slots, send the count and the slot size safely,** as the bytes don't hold them. If they come from a stranger, check both with `Size.of`, since a number below 0 or above 2^56 panics. Limit the count too: any number of empty slots fits in no bytes, and `decode` needs about 70 bytes for each slot.
 
 demo/main.stet damages a picture with and without slots. Build it with `stet build demo/main.stet -o tmp/demo`, and run tmp/demo.
+
+## Sending it in packets
+This uses `write_word` and `read_word` from above. Run it with `stet run demo/lossy_link.stet`.
+
+```stet
+fn main() {
+  slots = erec.encode(["a", "heron", "ate", "my", "sandwich"].map(word => write_word(word)))
+  packets = erec.send(slots, frame_number: 7, packet_size: 24, group_size: 2)
+
+  // Two of the five packets are for repair, so any two in a row can be lost.
+  for lost in [2, 3] {
+    received = erec.receive(packets[lost..], frame_number: 7, max_slots: 100, max_bytes: 1_000)
+    items = erec.decode(received.slots, received.damaged, (_, edit reader) => {
+      _ = read_word(edit reader)
+    })
+
+    words = items.map(item => {
+      :intact(bits) = item else return Text("?")
+      var reader = bits.reader()
+      read_word(edit reader)
+    })
+
+    Console.print("{lost} lost, {received.rebuilt} rebuilt: {words.join(" ")}")
+  }
+}
+```
+It prints `2 lost, 2 rebuilt: a heron ate my sandwich` and `3 lost, 1 rebuilt: ? ? ate ? ?`.
+
+| Call | What it does |
+|-|-|
+| `send(slots, frame_number, packet_size, group_size)` | Returns the packets in order, each of exactly `packet_size` bytes. There's one repair packet for each `group_size` data packets, or none if that's 0. |
+| `receive(arrivals, frame_number, max_slots, max_bytes)` | Returns a `Received` from byte strings in any order. It ignores bad packets, other frames' packets and exact repeats. `max_bytes` limits the slots' bytes, and not the packets'. |
+| `Received` | Has `slots` and `damaged`, for `decode`, and how many data pieces were `rebuilt` and are still `missing`. |
+| `frame_number_of(bytes)` | Returns one packet's frame number, to sort arrivals by, or none if it's bad. |
+
+A frame number is from 0 to 65,535, a packet size from 17 to 65,535, and a group size from 0 to 255. A slot count, a slot size or a packet number is at most 16,777,215. Otherwise `send` fails with a `SendError` that says which, such as `:packet_size(16)`.
+
+| `receive` fails with the first of | When |
+|-|-|
+| `:no_packets` | No packet remains. |
+| `:conflict` | Those remaining differ in size, slot count, slot size or group size, or give one number different pieces. |
+| `:too_large` | The frame exceeds either limit. |
+
+Otherwise any one packet is enough. If a group lacks just one packet, and that's a data packet, its piece is rebuilt. Pieces still missing are zeros, and `damaged` names each slot with a bit in one, ascending.
+
+**Checksums don't stop forgery.** Anyone who can put packets on the link can make them pass, and so have wrong items marked `:intact`, or have a frame refused as a conflict. If that matters, authenticate each packet before you pass it on. Random damage passes too, about once in 2^32 damaged packets.
+
+**Drop a frame's old packets before you use its number again.** Two frames with the same number and sizes can be mixed, with nothing listed.
+
+**Set limits that you can afford.** Refusing takes memory only for the packets that arrived. But one packet that's within your limits can make `receive` take about 12 bytes for each of `max_bytes` and 8 to 24 for each of `max_slots`, and `decode` then needs about 70 for each slot.
 
 ## The format
 For `n` items there are `n` slots, laid end to end with the first bit highest in its byte. In stage `t`, from 0 to `n - 1`, item `i` puts as much of its remainder as fits in slot `(i + t * stride) % n`, after what's already there. The stride is the first number from `(n * 0x9e3779b97f4a7c15) >> 64`, about `0.618 * n`, that shares no factor with `n`. Unused room is zeros.
@@ -73,6 +125,25 @@ For `n` items there are `n` slots, laid end to end with the first bit highest in
 Both directions get the stages' result in time that's linear in the items and their bits. A million items of about 48 bits took about 50 ms each way. With from a tenth to all of the slots lost and listed, decoding took 30 to 160 ms.
 
 How far damage spreads depends on the room to spare. Among a million items of random sizes, one bad slot made about 40 suspect when there was half a bit to spare for each item, and about 1,100 when there was none. At worst it reaches every item that overflows.
+
+## The packet format
+Each number has its highest byte first.
+
+| Bytes | What they hold |
+|-|-|
+| 2 | The frame number |
+| 3 | The slot count |
+| 3 | The slot size, in bits |
+| 1 | The group size |
+| 3 | The packet number, from 0 |
+| The packet size less 16 | A piece |
+| 4 | The CRC-32, as in PNG, of everything before it |
+
+The slots' bytes are cut in order into D data pieces, as few as hold them but at least one, with zeros filling the last. R repair packets follow: D divided by the group size, rounded up, or none for group size 0. Packet `p`, data or repair, belongs to group `p % R`. A repair piece is the exclusive-or of its group's data pieces.
+
+A packet is bad if its size is out of range, its checksum is wrong, or its number is D + R or more by its own header.
+
+Sending and receiving take time that's linear in the bytes and slots. A million slots of 48 bits, in packets of 188 bytes, took about 10 ms to send and 20 ms to receive and repair. The most packets that a frame can have took under 2 s each way, and 1.1 GB, at 17 bytes each.
 
 ## What's proved
 **Encoding**
@@ -97,6 +168,14 @@ An answer is right if it stops at the end of the item that was sent, whatever fo
 - `Slots` keeps its contents through `slot`, `to_bytes` and `of_bytes`. `to_bytes` returns the fewest bytes that hold the slots, and `Slots.of_bytes` accepts exactly that many.
 - Each read returns the next bits, or fails without moving. None panics, whatever width or count it's given, and none sees anything past the reader's end.
 
+**Packets**
+- `send` fails just when a setting or a number is out of range, and says which. Otherwise its packets are as "The packet format" says.
+- A packet is good just if it follows that format, and changing any one byte of a good packet makes it bad.
+- Whatever is lost, repeated or reordered, and whatever bad packets or other frames' packets come too, every slot that isn't listed is exactly as sent. Within your limits, any one packet is enough.
+- With repair on, if no group loses more than one packet, all the slots come back exactly, with none listed. Losing any R packets in a row is such a case.
+- For any bytes, `receive` fails just as its table says. Otherwise it counts the rebuilt and the missing pieces rightly, and lists exactly the slots with a bit in a missing piece, ascending, once each.
+- No bytes make `receive` return more than your limits. Nothing makes it, `send` or `frame_number_of` crash or hang, unless memory runs out.
+
 **Where the proofs stop.** Stet proves `decode` only for the functions that are passed to it. So proved.stet passes one that may fail or stop anywhere in its bits, differently on each call. That's all that `decode` can learn from yours, unless it replaces its reader. The step that asks your function is proved to pass on each question and answer unchanged, but a whole `decode` with a real code is only tested. If a claim of your own relies on `decode`, your release proves it again for your function. Nothing is proved about time or memory.
 
 ## What's only tested
@@ -106,5 +185,8 @@ An answer is right if it stops at the end of the item that was sent, whatever fo
 - `read_item` is called at most three times for an item.
 - If `read_item` replaces its reader and stops past the bits that it was given, the item counts as not complete.
 - A million items don't stall it, in awkward shapes or after lost packets (test/large.stet).
+- A piece that's still missing comes back as zeros, and a `SendError` holds the number that was wrong.
+- What `receive` returns decodes to the right items. The proofs show that it's what `decode`'s claims ask for, but none makes both calls.
+- Sending and receiving don't stall on the most slots, the largest slot or the most packets, and a header that claims 35 terabytes is refused at once (test/large_packets.stet).
 
 A caller's mistake is checked at run time and panics, as with a number that's too large for the width given to `put`.
