@@ -1,7 +1,7 @@
 # Notes
 
 ## Open questions
-- **What if a frame number is used again while its old packets are still on their way?** The numbers run out after 65,536 frames. If both frames have the same sizes, and no packet number arrives from both, the format can't tell them apart, so their pieces are mixed with nothing listed. I took rule 8 to be about one sending for each frame number, and README.md tells the caller to drop old arrivals first.
+- **Should a piece that's rebuilt from scratched packets have its slots listed?** The ticket lists the slots of salvaged and missing pieces, and says that this one is "rebuilt in the usual way", which lists nothing. But it inherits every wrong bit of the scratched pieces in its group, so leaving it unlisted would break rule 8. I kept the rule: the piece is rebuilt and counted as rebuilt, and its slots are listed. So salvage never shortens the damaged list.
 
 ## Rules that must always hold
 1. Every item begins at the start of its own slot.
@@ -11,9 +11,11 @@
 5. If I list every damaged slot, no wrong bit is passed off as right.
 6. An item is only reported if it read or passed over a slot that I listed.
 7. No damage makes the decoder crash, hang or give up on the other items.
-8. Whatever packets are lost, repeated, reordered or fail their checksum, every slot that isn't listed as damaged is exactly as sent.
-9. With repair on, if no group loses more than one packet, I get all the slots back exactly, with none listed. So losing any R packets in a row costs nothing, where R is the number of repair packets.
+8. Whatever packets are lost, repeated, reordered or fail their checksum, every slot that isn't listed as damaged is exactly as sent, with salvage on or off.
+9. With repair on, if no group loses more than one packet, I get all the slots back exactly, with none listed. So losing any R packets in a row costs nothing, where R is the number of repair packets. A scratched packet counts as lost here.
 10. No bytes, even forged ones, make receiving crash, hang or return more than my limits.
+11. Salvage is off unless I ask for it. With it off, scratched packets change no answer, and no piece is salvaged.
+12. Turning salvage on never changes whether receiving fails, or with which failure.
 
 ## Other rules
 - No items make no slots, and items that are all empty make slots of size 0.
@@ -28,3 +30,4 @@
 - Receiving takes any numbers. No packet remains for a frame number that's out of range, and every frame exceeds a negative limit.
 - Receiving doesn't check that the last data piece is filled with zeros, or that a whole group agrees with its repair piece.
 - A slot of size 0 has no bit in any piece, so receiving never lists it.
+- Salvage believes a scratched packet's number. If the scratch changed it to another number that has no piece, the piece is taken for that one.
