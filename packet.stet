@@ -108,10 +108,19 @@ pub fn Packet.parse(bytes: [u8]) -> Packet? {
   claim never panics
   claim terminates
 
-  packet_size = try PacketSize.of(bytes.size)
-  end = packet_size - checksum_size
-  if bytes.load_be32(end) != crc.crc32(0, bytes[..end]) { return none }
+  packet = try read_fields(bytes)
+  if passes_checksum(bytes) { packet } else { none }
+}
 
+// Returns a packet of this frame whose checksum is wrong, so its number and piece may be wrong too.
+pub fn Packet.parse_scratched(bytes: [u8], frame: Frame) -> Packet? {
+  packet = try read_fields(bytes)
+  if packet.frame == frame and not passes_checksum(bytes) { packet } else { none }
+}
+
+// Ignores the checksum. Returns none if the size or the packet number is out of range.
+fn read_fields(bytes: [u8]) -> Packet? {
+  packet_size = try PacketSize.of(bytes.size)
   frame = Frame {
     number: bytes.load_be16(0),
     slot_count: load_be24(bytes, 2),
@@ -122,7 +131,14 @@ pub fn Packet.parse(bytes: [u8]) -> Packet? {
 
   number = load_be24(bytes, 9)
   if number >= frame.packet_count() { return none }
-  Packet { frame, number, piece: bytes[header_size..end] }
+  Packet { frame, number, piece: bytes[header_size..packet_size - checksum_size] }
+}
+
+fn passes_checksum(bytes: [u8]) -> Bool {
+  require bytes.size >= checksum_size
+
+  end = bytes.size - checksum_size
+  bytes.load_be32(end) == crc.crc32(0, bytes[..end])
 }
 
 // Changing any one byte of a good packet makes it bad.

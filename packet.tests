@@ -41,3 +41,29 @@ test "a packet is bad if its own header leaves no room for its number" {
     expect (frame_number_of(with_checksum(body)) is not none) == (number <= last)
   }
 }
+
+test "a packet is scratched if just its piece, its checksum or a number in range is wrong" {
+  frame = Frame { number: 7, slot_count: 5, slot_size: 35, group_size: 2, packet_size: 24 }
+  good = hex("0007 000005 000023 02 000001 dcd85d194e936bc8 491071d5")
+  expect Packet.parse_scratched(good, frame) is none
+  for bit in 0..192 {
+    var flipped = copy good
+    flipped[bit / 8] ^= u8(0x80) >> (bit % 8)
+
+    // Bits 94 and 95 make its number 3 and 0, and bits 72 to 93 make it 5 or more.
+    if bit < 94 {
+      expect Packet.parse_scratched(flipped, frame) is none
+    } else {
+      expect Packet.parse_scratched(flipped, frame)
+        == Packet { frame, number: flipped[11], piece: flipped[12..20] }
+    }
+  }
+}
+
+test "a packet of another size isn't scratched" {
+  frame = Frame { number: 7, slot_count: 5, slot_size: 35, group_size: 2, packet_size: 24 }
+  long = hex("0007 000005 000023 02 000001 dcd85d194e936bc8 00000000 0000")
+  for size in 0..=long.size {
+    expect (Packet.parse_scratched(long[..size], frame) is not none) == (size == 24)
+  }
+}
