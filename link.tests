@@ -3,20 +3,20 @@ import random
 import ./erec { Bits, Item, Received, SendError, Slots, Suspect, receive, send }
 import ./packet_model { Header, Outcome, hex, make_packet }
 
-fn write_word(word: Str) -> Bits {
+pub fn write_word(word: Str) -> Bits {
   var bits = Bits.new()
   bits.put(word.size, 4)
   for letter in word.bytes { bits.put(letter, 8) }
   bits
 }
 
-fn five_words() -> List<Bits> {
+pub fn five_words() -> List<Bits> {
   ["a", "heron", "ate", "my", "sandwich"].map(word => write_word(word))
 }
 
-fn five_slots() -> Slots { erec.encode(five_words()) }
+pub fn five_slots() -> Slots { erec.encode(five_words()) }
 
-fn five_packets() -> List<List<u8>> { send(five_slots(), 7, 24, 2) }
+pub fn five_packets() -> List<List<u8>> { send(five_slots(), 7, 24, 2) }
 
 fn zero_slots(count: Size, slot_size: Size) -> Slots {
   Slots.of_bytes(List.filled((count * slot_size).ceil_div(8), u8(0)), count, slot_size)
@@ -113,11 +113,11 @@ fn receive_five(numbers: [Int]) -> Received {
   receive(numbers.map(number => packets[number]), 7, 5, 22)
 }
 
-fn whole(slots: Slots, rebuilt: Size) -> Received {
+pub fn whole(slots: Slots, rebuilt: Size) -> Received {
   Received { slots, damaged: [], rebuilt, missing: 0 }
 }
 
-fn decode_words(received: Received) -> List<Item> {
+pub fn decode_words(received: Received) -> List<Item> {
   erec.decode(
     received.slots,
     received.damaged,
@@ -213,7 +213,8 @@ test "a packet with any one bit flipped is ignored and rebuilt" {
 }
 
 fn expect_as_model(shape: Shape, sent: Slots, numbers: [Int], received: Received) {
-  Received { slots, damaged, rebuilt, missing } = received
+  Received { slots, damaged, rebuilt, missing, salvaged } = received
+  expect salvaged == 0
   expect Outcome { bytes: slots.to_bytes(), damaged, rebuilt, missing }
     == packet_model.outcome(shape.header(), sent.to_bytes(), shape.piece_size, numbers)
 

@@ -1,7 +1,13 @@
 part of erec
 
 // `slots` and `damaged` are ready for `decode`. The counts are of data pieces.
-pub data Received { slots: Slots, damaged: List<Int>, rebuilt: Size, missing: Size }
+pub data Received {
+  slots: Slots,
+  damaged: List<Int>,
+  rebuilt: Size,
+  missing: Size,
+  salvaged: Size = 0,
+}
 
 // These are checked in this order.
 pub type ReceiveError = no_packets | conflict | too_large
@@ -27,9 +33,15 @@ pub fn frame_number_of(bytes: [u8]) -> Int? {
 
 // Returns a frame's slots from whatever arrived, in any order. Bad packets, other frames' packets
 // and exact repeats are ignored. `max_bytes` limits the slots' bytes, as `Slots.to_bytes` gives
-// them.
-pub fn receive(arrivals: [List<u8>], frame_number: Int, max_slots: Int, max_bytes: Int) -> Received
-    fails ReceiveError {
+// them. With `salvage`, packets that fail their checksum fill in what would be zeros, and those
+// slots are still listed as damaged.
+pub fn receive(
+  arrivals: [List<u8>],
+  frame_number: Int,
+  max_slots: Int,
+  max_bytes: Int,
+  salvage: Bool = false,
+) -> Received fails ReceiveError {
   // No bytes make it crash, hang or return more than the limits.
   claim never panics
   claim terminates
@@ -66,7 +78,7 @@ pub fn receive(arrivals: [List<u8>], frame_number: Int, max_slots: Int, max_byte
   if frame.slot_count > max_slots or frame.byte_count() > max_bytes { fail :too_large }
   prove absent_from(arrived, frame) == losses(arrivals, frame)
 
-  assemble(frame, arrived)
+  assemble(frame, arrived, arrivals, salvage)
 }
 
 // A frame, and the piece of each of its packets that arrived, by the packet's number.
@@ -108,7 +120,12 @@ fn gather(arrivals: [List<u8>], frame_number: Int) -> Gathered fails ReceiveErro
   Gathered { frame: agreed else fail :no_packets, arrived }
 }
 
-fn assemble(frame: Frame, arrived: Map<Int, [u8]>) -> Received {
+fn assemble(
+  frame: Frame,
+  arrived: Map<Int, [u8]>,
+  arrivals: [List<u8>],
+  salvage: Bool,
+) -> Received {
   proved require fit_frame(arrived, frame)
   claim result.reports(frame, absent_from(arrived, frame))
   claim are_ascending_below(result.damaged, frame.slot_count)
@@ -133,12 +150,19 @@ fn assemble(frame: Frame, arrived: Map<Int, [u8]>) -> Received {
   prove is_lost == absent_from(arrived, frame)
   rebuilt = repair.rebuild(edit pieces, edit is_lost, frame.group_count())
   prove is_lost == still_missing(frame, absent_from(arrived, frame))
+
+  // Nothing that comes from a scratched packet can be trusted, so the list is made before salvage.
+  damaged = damaged_slots(frame, is_lost)
+  var salvaged = 0
+  if salvage {
+    salvaged = take_scratched(edit pieces, edit is_lost, frame, arrivals)
+  }
+
   bytes = pieces.bytes[..frame.byte_count()]
   slots = Slots.of_bytes(bytes, frame.slot_count, frame.slot_size) catch _ {
     panic("the bytes were just measured")
   }
 
-  damaged = damaged_slots(frame, is_lost)
   prove every sending: Sending {
     every slot in 0..slots.count {
       if sending.led_to(frame, arrived) and not damaged.has(slot) {
@@ -149,7 +173,28 @@ fn assemble(frame: Frame, arrived: Map<Int, [u8]>) -> Received {
     unlisted_slots_are_as_sent(sending, pieces, is_lost, slots, slot)
   }
 
-  Received { slots, damaged, rebuilt, missing: is_lost[..frame.data_count()].count(lost => lost) }
+  missing = is_lost[..frame.data_count()].count(lost => lost)
+  Received { slots, damaged, rebuilt, missing, salvaged }
+}
+
+// Takes each lost piece from the first scratched packet with its number, and returns how many data
+// pieces that was. Lost pieces have to be zeros.
+fn take_scratched(
+  edit pieces: Pieces,
+  edit is_lost: List<Bool>,
+  frame: Frame,
+  arrivals: [List<u8>],
+) -> Size {
+  var salvaged = 0
+  for bytes in arrivals {
+    Packet { number, piece, .. } = Packet.parse_scratched(bytes, frame) else continue
+    if not is_lost[number] { continue }
+    pieces.mix_in(number, piece)
+    is_lost[number] = false
+    if number < frame.data_count() { salvaged += 1 }
+  }
+
+  salvaged
 }
 
 // Returns the slots that have a bit in a lost piece. Neighbors share at most one piece, so the work

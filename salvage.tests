@@ -1,0 +1,109 @@
+// Receiving with salvage on.
+import ./erec { Item, Received, Slots, Suspect, receive, send }
+import ./link { decode_words, five_packets, five_slots, five_words, whole, write_word }
+import ./packet_model { hex }
+
+fn flipped(packet: [u8], bits: [Int]) -> List<u8> {
+  var bytes = copy packet
+  for bit in bits { bytes[bit / 8] ^= u8(0x80) >> (bit % 8) }
+  bytes
+}
+
+fn good(numbers: [Int]) -> List<List<u8>> { numbers.map(number => five_packets()[number]) }
+
+fn scratched(number: Int, bit: Int) -> List<u8> { flipped(five_packets()[number], [bit]) }
+
+fn salvage_five(arrivals: [List<u8>]) -> Received { receive(arrivals, 7, 5, 22, salvage: true) }
+
+fn slots_of(digits: Str) -> Slots { Slots.of_bytes(hex(digits), 5, 35) }
+
+fn last_piece_salvaged(slots: Slots) -> Received {
+  Received { slots, damaged: [3, 4], rebuilt: 0, missing: 0, salvaged: 1 }
+}
+
+fn last_piece_missing() -> Received {
+  slots = slots_of("161da58daad0cae4dcd85d194e936bc8000000000000")
+  Received { slots, damaged: [3, 4], rebuilt: 0, missing: 1, salvaged: 0 }
+}
+
+test "a piece is salvaged if only its checksum was hit, and its slots are listed" {
+  received = salvage_five(good([0, 1, 3]) + [scratched(2, 191)])
+  expect received == last_piece_salvaged(five_slots())
+
+  items = decode_words(received)
+  expect items.map(item => copy item.bits()) == five_words()
+  expect items[0] is :intact(_) and items[2] is :intact(_)
+  expect items[1] is :suspect(Suspect { trusted_size: 35, .. })
+  expect items[3..].all(item => item is :suspect(Suspect { trusted_size: 0, .. }))
+}
+
+test "salvage is off unless it's asked for" {
+  arrivals = good([0, 1, 3]) + [scratched(2, 191)]
+  expect receive(arrivals, 7, 5, 22) == last_piece_missing()
+  expect receive(arrivals, 7, 5, 22, salvage: false) == last_piece_missing()
+}
+
+test "a salvaged piece keeps its wrong bit" {
+  var arrivals = send(five_slots(), 7, 24, 0)
+  arrivals[1] = flipped(arrivals[1], [108])
+  received = salvage_five(arrivals)
+  slots = slots_of("161da58daad0cae4dcd05d194e936bc8b70873616e64")
+  expect received == Received { slots, damaged: [1, 2, 3], rebuilt: 0, missing: 0, salvaged: 1 }
+
+  items = decode_words(received)
+  expect items.map(item => copy item.bits())
+    == ["a", "heron", "Ate", "my", "sandwich"].map(word => write_word(word))
+  expect items.filter(item => item is :intact(_)) == [Item.intact(write_word("a"))]
+}
+
+test "a piece that the good packets can rebuild isn't salvaged" {
+  for bit in 0..192 {
+    expect salvage_five(good([0]) + [scratched(1, bit)] + good([2, 3, 4])) == whole(five_slots(), 1)
+  }
+}
+
+test "a packet with another header, another size or too high a number isn't salvaged" {
+  packet = five_packets()[2]
+  others = List.filled_by(72, bit => scratched(2, bit))
+    + [copy packet[..23], flipped(packet, [93, 94, 95])]
+  for other in others {
+    expect salvage_five(good([0, 1, 3]) + [other]) == last_piece_missing()
+  }
+}
+
+test "the first scratched copy is taken, unless there's a good one" {
+  copies = [scratched(2, 114), scratched(2, 191)]
+  received = salvage_five(good([0, 1, 3]) + copies)
+  expect received == last_piece_salvaged(slots_of("161da58daad0cae4dcd85d194e936bc8b70853616e64"))
+  expect decode_words(received)[4].bits() == write_word("Sandwich")
+
+  expect salvage_five(good([0, 1, 3]) + copies.reversed()) == last_piece_salvaged(five_slots())
+  expect salvage_five(good([0, 1, 3]) + copies + good([2])) == whole(five_slots(), 0)
+}
+
+test "scratched packets may come before the first good one" {
+  slots = slots_of("161da58daad0cae40000000000000000b70853616e64")
+  expect salvage_five([scratched(0, 191), scratched(2, 114)] + good([4]))
+    == Received { slots, damaged: [0, 1, 2, 3, 4], rebuilt: 0, missing: 1, salvaged: 2 }
+}
+
+test "a packet whose number was hit is taken for the number that it shows" {
+  slots = slots_of("161da58daad0cae4dcd85d194e936bc8161da58daad0")
+  expect salvage_five(good([0, 1, 3]) + [scratched(0, 94)]) == last_piece_salvaged(slots)
+}
+
+test "salvage changes no failure" {
+  salvage = each(false, true)
+  expect receive(
+    List.filled_by(5, number => scratched(number, 191)),
+    7,
+    5,
+    22,
+    salvage,
+  ) fails :no_packets
+
+  arrivals = good([0, 1, 3]) + [scratched(2, 191)]
+  expect receive(arrivals, 7, 4, 22, salvage) fails :too_large
+  expect receive(arrivals, 7, 5, 21, salvage) fails :too_large
+  expect receive(arrivals + [send(five_slots(), 7, 25, 2)[2]], 7, 5, 22, salvage) fails :conflict
+}
