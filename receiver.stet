@@ -148,14 +148,16 @@ fn assemble(
   }
 
   prove is_lost == absent_from(arrived, frame)
-  rebuilt = repair.rebuild(edit pieces, edit is_lost, frame.group_count())
+  var rebuilt = repair.rebuild(edit pieces, edit is_lost, frame.group_count())
   prove is_lost == still_missing(frame, absent_from(arrived, frame))
 
-  // Nothing that comes from a scratched packet can be trusted, so the list is made before salvage.
+  // A scratched piece may be wrong, and so may a piece that's rebuilt from it. So the list has to
+  // be made before salvage.
   damaged = damaged_slots(frame, is_lost)
   var salvaged = 0
   if salvage {
     salvaged = take_scratched(edit pieces, edit is_lost, frame, arrivals)
+    rebuilt += repair.rebuild(edit pieces, edit is_lost, frame.group_count())
   }
 
   bytes = pieces.bytes[..frame.byte_count()]

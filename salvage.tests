@@ -92,6 +92,25 @@ test "a packet whose number was hit is taken for the number that it shows" {
   expect salvage_five(good([0, 1, 3]) + [scratched(0, 94)]) == last_piece_salvaged(slots)
 }
 
+test "a piece that's rebuilt from a salvaged one inherits its wrong bit, and is listed" {
+  // Packet 0 is lost, and its group's other data packet is scratched.
+  slots = slots_of("161d858daad0cae4dcd85d194e936bc8b70853616e64")
+  expect salvage_five(good([1, 3, 4]) + [scratched(2, 114)])
+    == Received { slots, damaged: [0, 1, 3, 4], rebuilt: 1, missing: 0, salvaged: 1 }
+}
+
+test "a scratched repair packet rebuilds a piece, which is listed though none is salvaged" {
+  (bit, slots) =
+    each((191, five_slots()), (114, slots_of("161da58daad0cae4dcd85d194e936bc8b70853616e64")))
+  expect salvage_five(good([0, 1, 3]) + [scratched(4, bit)])
+    == Received { slots, damaged: [3, 4], rebuilt: 1, missing: 0, salvaged: 0 }
+}
+
+test "pieces that are rebuilt before and after salvage are counted together" {
+  expect salvage_five(good([0, 3]) + [scratched(4, 191)])
+    == Received { slots: five_slots(), damaged: [3, 4], rebuilt: 2, missing: 0, salvaged: 0 }
+}
+
 test "salvage changes no failure" {
   salvage = each(false, true)
   expect receive(
