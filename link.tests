@@ -72,12 +72,12 @@ test "sending names the first of several faults" {
   expect send(slots, 7, 24, -1) fails :group_size(-1)
 }
 
-type Count = Int where 0 <= it <= 20
-type SlotSize = Int where 0 <= it <= 70
-type PieceSize = Int where 1 <= it <= 20
-type GroupSize = Int where 0 <= it <= 6
+pub type Count = Int where 0 <= it <= 20
+pub type SlotSize = Int where 0 <= it <= 70
+pub type PieceSize = Int where 1 <= it <= 20
+pub type GroupSize = Int where 0 <= it <= 6
 
-data Shape {
+pub data Shape {
   frame: u16,
   count: Count,
   slot_size: SlotSize,
@@ -85,7 +85,7 @@ data Shape {
   group_size: GroupSize,
 }
 
-fn Shape.header(self) -> Header {
+pub fn Shape.header(self) -> Header {
   Header { frame: @frame, count: @count, slot_size: @slot_size, group_size: @group_size }
 }
 
@@ -93,11 +93,11 @@ fn random_bytes(edit rng: random.Rng, size: Size) -> List<u8> {
   List.filled_by(size, _ => u8(rng.below(256)))
 }
 
-fn Shape.random_slots(self, edit rng: random.Rng) -> Slots {
+pub fn Shape.random_slots(self, edit rng: random.Rng) -> Slots {
   Slots.of_bytes(random_bytes(edit rng, (@count * @slot_size).ceil_div(8)), @count, @slot_size)
 }
 
-fn Shape.packets_of(self, slots: Slots) -> List<List<u8>> {
+pub fn Shape.packets_of(self, slots: Slots) -> List<List<u8>> {
   send(slots, @frame, @piece_size + 16, @group_size)
 }
 
@@ -214,8 +214,7 @@ test "a packet with any one bit flipped is ignored and rebuilt" {
 
 fn expect_as_model(shape: Shape, sent: Slots, numbers: [Int], received: Received) {
   Received { slots, damaged, rebuilt, missing, salvaged } = received
-  expect salvaged == 0
-  expect Outcome { bytes: slots.to_bytes(), damaged, rebuilt, missing }
+  expect Outcome { bytes: slots.to_bytes(), damaged, rebuilt, missing, salvaged }
     == packet_model.outcome(shape.header(), sent.to_bytes(), shape.piece_size, numbers)
 
   // This is what a user relies on, with no use of the model.

@@ -1,4 +1,4 @@
-// Packets as their ticket words them, slowly and bit by bit. It calls none of the package's code.
+// Packets as their tickets word them, slowly and bit by bit. It calls none of the package's code.
 import codec
 
 // Reads hex, in which spaces are only for reading.
@@ -52,7 +52,13 @@ pub fn plain_send(header: Header, bytes: [u8], piece_size: Size) -> List<List<u8
   List.filled_by(pieces.size, number => make_packet(header, number, pieces[number]))
 }
 
-pub data Outcome { bytes: List<u8>, damaged: List<Int> = [], rebuilt: Size = 0, missing: Size = 0 }
+pub data Outcome {
+  bytes: List<u8>,
+  damaged: List<Int> = [],
+  rebuilt: Size = 0,
+  missing: Size = 0,
+  salvaged: Size = 0,
+}
 
 // What should be received if just these numbers arrive. It starts from the bytes that were sent, so
 // it needs no exclusive-or.
@@ -79,4 +85,74 @@ pub fn outcome(header: Header, bytes: [u8], piece_size: Size, arrived: [Int]) ->
   }
 
   expected
+}
+
+// What should be received with salvage on, if all the good packets have this header and size.
+pub fn salvaged_outcome(header: Header, piece_size: Size, arrivals: [List<u8>]) -> Outcome {
+  (data_count, repair_count) = packet_counts(header, piece_size)
+  like = make_packet(header, 0, List.filled(piece_size, u8(0)))
+  ours = arrivals.filter(bytes => bytes.size == like.size and bytes[..9] == like[..9])
+  var pieces = Map<Int, List<u8>>()
+  _ = take_first(edit pieces, ours.filter(bytes => is_checked(bytes)), data_count + repair_count)
+  sure = rebuild_lone(edit pieces, data_count, repair_count)
+  taken =
+    take_first(edit pieces, ours.filter(bytes => not is_checked(bytes)), data_count + repair_count)
+  unsure = rebuild_lone(edit pieces, data_count, repair_count)
+
+  var expected = Outcome { bytes: [], rebuilt: sure.size + unsure.size }
+  for number in 0..data_count {
+    expected.bytes.extend(pieces.get(number) else List.filled(piece_size, u8(0)))
+    if taken.has(number) { expected.salvaged += 1 }
+    if not pieces.has(number) { expected.missing += 1 }
+    if pieces.has(number) and not taken.has(number) and not unsure.has(number) { continue }
+    for bit in 8 * piece_size * number
+        ..min(8 * piece_size * (number + 1), header.count * header.slot_size) {
+      expected.damaged.push_unique(bit / header.slot_size)
+    }
+  }
+
+  // The slots keep none of the bits that come after them.
+  for bit in header.count * header.slot_size..8 * expected.bytes.size {
+    expected.bytes[bit / 8] &= ~(u8(0x80) >> (bit % 8))
+  }
+
+  expected.bytes.truncate((header.count * header.slot_size).ceil_div(8))
+  expected
+}
+
+fn is_checked(bytes: [u8]) -> Bool { with_checksum(bytes[..bytes.size - 4]) == bytes }
+
+// Gives each number that has no piece that of its first packet, and returns those numbers.
+fn take_first(edit pieces: Map<Int, List<u8>>, packets: [List<u8>], count: Int) -> List<Int> {
+  var taken = List<Int>()
+  for number in 0..count {
+    if pieces.has(number) { continue }
+    first = packets.first_where(bytes => bytes[9..12] == field(number, 3)) else continue
+    pieces[number] = copy first[12..first.size - 4]
+    taken.push(number)
+  }
+
+  taken
+}
+
+// Rebuilds each data piece that's all that its group lacks, and returns their numbers.
+fn rebuild_lone(edit pieces: Map<Int, List<u8>>, data_count: Int, repair_count: Int) -> List<Int> {
+  var rebuilt = List<Int>()
+  for group in 0..repair_count {
+    members = List
+      .filled_by(data_count + repair_count, number => number)
+      .filter(number => number % repair_count == group)
+    [lacked] = members.filter(number => not pieces.has(number)) else continue
+    if lacked >= data_count { continue }
+    others = members.filter_map(number => copy pieces.get(number))
+    var piece = List.filled(others[0].size, u8(0))
+    for other in others {
+      for at, byte in other { piece[at] ^= byte }
+    }
+
+    pieces[lacked] = piece
+    rebuilt.push(lacked)
+  }
+
+  rebuilt
 }

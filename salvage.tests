@@ -1,7 +1,8 @@
 // Receiving with salvage on.
+import random
 import ./erec { Item, Received, Slots, Suspect, receive, send }
-import ./link { decode_words, five_packets, five_slots, five_words, whole, write_word }
-import ./packet_model { hex }
+import ./link { Shape, decode_words, five_packets, five_slots, five_words, whole, write_word }
+import ./packet_model { Outcome, hex }
 
 fn flipped(packet: [u8], bits: [Int]) -> List<u8> {
   var bytes = copy packet
@@ -125,4 +126,68 @@ test "salvage changes no failure" {
   expect receive(arrivals, 7, 4, 22, salvage) fails :too_large
   expect receive(arrivals, 7, 5, 21, salvage) fails :too_large
   expect receive(arrivals + [send(five_slots(), 7, 25, 2)[2]], 7, 5, 22, salvage) fails :conflict
+}
+
+// At least one arrival has to be good.
+fn expect_as_model(shape: Shape, sent: Slots, arrivals: [List<u8>]) {
+  max_bytes = sent.to_bytes().size
+  Received { slots, damaged, rebuilt, missing, salvaged } =
+    receive(arrivals, shape.frame, sent.count, max_bytes, salvage: true)
+  expect Outcome { bytes: slots.to_bytes(), damaged, rebuilt, missing, salvaged }
+    == packet_model.salvaged_outcome(shape.header(), shape.piece_size, arrivals)
+
+  // These are what a user relies on, with no use of the model.
+  for slot in 0..sent.count {
+    expect damaged.has(slot) or slots.slot(slot) == sent.slot(slot)
+  }
+
+  plain = receive(arrivals, shape.frame, sent.count, max_bytes)
+  checked = arrivals.filter(bytes => erec.frame_number_of(bytes) is not none)
+  expect plain == receive(checked, shape.frame, sent.count, max_bytes)
+  expect plain.damaged == damaged and plain.salvaged == 0
+}
+
+test "whatever is lost, repeated, reordered or flipped, salvage does as the model says" (
+  shape: Shape,
+  seed: Int,
+) {
+  var rng = random.new(seed)
+  sent = shape.random_slots(edit rng)
+  packets = shape.packets_of(sent)
+  var arrivals: List<List<u8>> = [packets[rng.below(packets.size)]]
+  good_percent = rng.below(100)
+  for packet in packets {
+    if rng.below(100) < good_percent { arrivals.push(packet) }
+    for _ in 0..rng.below(4) {
+      arrivals.push(
+        flipped(packet, List.filled_by(1 + rng.below(2), _ => rng.below(8 * packet.size)))
+      )
+    }
+  }
+
+  rng.shuffle(edit arrivals)
+  expect_as_model(shape, sent, arrivals)
+}
+
+test "every mix of a small frame's good, scratched and lost packets is as the model says" {
+  (count, slot_size) = each((0, 9), (1, 40), (5, 11))
+  shape = Shape { frame: 7, count, slot_size, piece_size: 2, group_size: each(0, 1, 2, 3, 6) }
+  var rng = random.new(1)
+  sent = shape.random_slots(edit rng)
+  packets = shape.packets_of(sent)
+  for choice in 0..3.pow(packets.size) {
+    var arrivals = List<List<u8>>(), has_good = false
+    for number, packet in packets {
+      match choice / 3.pow(number) % 3 {
+        0 => {
+          arrivals.push(packet)
+          has_good = true
+        }
+        1 => arrivals.push(flipped(packet, [96 + rng.below(16)]))
+        else => {}
+      }
+    }
+
+    if has_good { expect_as_model(shape, sent, arrivals) }
+  }
 }
