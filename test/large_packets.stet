@@ -42,6 +42,26 @@ fn try_burst(shape: Str, slots: Slots, packet_size: Int, group_size: Int, burst:
   }
 }
 
+// Packet 0 arrives whole, those from 1 up to `first` are lost, and the rest have their last bit
+// flipped. Every slot from `first_listed` on should be listed.
+data Scratches { first: Size, first_listed: Size, salvaged: Size, rebuilt: Size }
+
+fn try_salvage(shape: Str, slots: Slots, packet_size: Int, group_size: Int, scratches: Scratches) {
+  Scratches { first, first_listed, salvaged, rebuilt } = scratches
+  var packets = erec.send(slots, 7, packet_size, group_size)
+  packets.remove_range(1, first)
+  for at in 1..packets.size { packets[at][packet_size - 1] ^= 1 }
+
+  max_bytes = (slots.count * slots.slot_size).ceil_div(8)
+  started = Clock.monotonic()
+  received = erec.receive(packets, 7, slots.count, max_bytes, salvage: true)
+  report_time("{shape}, salvaged", started)
+  damaged = List.filled_by(slots.count - first_listed, at => first_listed + at)
+  if received != Received { slots, damaged, rebuilt, missing: 0, salvaged } {
+    fail Mismatch { shape }
+  }
+}
+
 // One packet claims more packets than can be numbered, and is within the limits.
 fn try_lone_packet() {
   count = 10_000_000
@@ -84,6 +104,12 @@ fn main() {
 
   first_half = Burst { packet_count: 1 << 24, first: 0, end: 1 << 23, rebuilt: 1 << 23 }
   try_burst("the most packets", random_slots(1 << 23, 8), 17, 1, first_half)
+
+  none_lost = Scratches { first: 1, first_listed: 28, salvaged: 34_883, rebuilt: 0 }
+  try_salvage("a million slots", random_slots(1_000_000, 48), 188, 10, none_lost)
+
+  only_repairs = Scratches { first: 1 << 23, first_listed: 1, salvaged: 0, rebuilt: (1 << 23) - 1 }
+  try_salvage("the most packets", random_slots(1 << 23, 8), 17, 1, only_repairs)
 
   try_lone_packet()
   try_refusal()
