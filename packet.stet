@@ -60,14 +60,29 @@ pub data Packet { frame: Frame, number: U24, piece: [u8] }
 pub spec fn Packet.is_written_as(self, bytes: [u8]) -> Bool {
   opaque
 
-  bytes.size == @frame.packet_size
-    and bytes[0] * 256 + bytes[1] == @frame.number
-    and three_bytes(bytes, 2) == @frame.slot_count
-    and three_bytes(bytes, 5) == @frame.slot_size
-    and bytes[8] == @frame.group_size
+  @frame.is_shown_by(bytes)
     and three_bytes(bytes, 9) == @number
     and bytes[12..bytes.size - 4] == @piece
     and bytes.be32(bytes.size - 4) == crc.crc32_of(0, bytes[..bytes.size - 4])
+}
+
+// Whether the bytes are a scratched packet of this frame that shows this number.
+pub spec fn Frame.is_scratched(self, number: Int, bytes: [u8]) -> Bool {
+  opaque
+
+  @is_shown_by(bytes)
+    and three_bytes(bytes, 9) == number
+    and number < @packet_count()
+    and bytes.be32(bytes.size - 4) != crc.crc32_of(0, bytes[..bytes.size - 4])
+}
+
+// Whether the bytes have the size and the first nine bytes of this frame's packets.
+spec fn Frame.is_shown_by(self, bytes: [u8]) -> Bool {
+  bytes.size == @packet_size
+    and bytes[0] * 256 + bytes[1] == @number
+    and three_bytes(bytes, 2) == @slot_count
+    and three_bytes(bytes, 5) == @slot_size
+    and bytes[8] == @group_size
 }
 
 spec fn three_bytes(bytes: [u8], at: Int) -> Int {
@@ -114,6 +129,19 @@ pub fn Packet.parse(bytes: [u8]) -> Packet? {
 
 // Returns a packet of this frame whose checksum is wrong, so its number and piece may be wrong too.
 pub fn Packet.parse_scratched(bytes: [u8], frame: Frame) -> Packet? {
+  claim every number: Int {
+    frame.is_scratched(number, bytes) == (result is some(packet) and packet.number == number)
+  }
+
+  claim if result is some(packet) {
+    packet.number < frame.packet_count()
+      and bytes.size == frame.packet_size
+      and packet.piece == bytes[12..bytes.size - 4]
+  }
+
+  claim never panics
+  claim terminates
+
   packet = try read_fields(bytes)
   if packet.frame == frame and not passes_checksum(bytes) { packet } else { none }
 }

@@ -105,17 +105,59 @@ internal spec fn has_missing_bit(frame: Frame, is_missing: [Bool], slot: Int) ->
   }
 }
 
-// Whether the sizes, the counts and the damaged list are just what these losses call for.
-internal spec fn Received.reports(self, frame: Frame, is_lost: [Bool]) -> Bool {
+// For each of a frame's pieces, whether it's missing and no scratched packet shows its number.
+internal spec fn unsalvaged(arrivals: [List<u8>], frame: Frame, is_missing: [Bool]) -> [Bool] {
+  opaque
+
+  claim result.size == is_missing.size
+  claim every number, missing in result {
+    missing == (is_missing[number] and not has_scratched(arrivals, frame, number))
+  }
+
+  range_list(0, is_missing.size)
+    .map(number => is_missing[number] and not has_scratched(arrivals, frame, number))
+}
+
+internal spec fn has_scratched(arrivals: [List<u8>], frame: Frame, number: Int) -> Bool {
+  any bytes in arrivals { frame.is_scratched(number, bytes) }
+}
+
+internal spec fn rebuildable_count(frame: Frame, is_lost: [Bool]) -> Int {
+  range_list(0, frame.data_count())
+    .count(number => repair.can_rebuild(is_lost, frame.group_count(), number))
+}
+
+internal spec fn missing_count(frame: Frame, is_missing: [Bool]) -> Int {
+  require is_missing.size == frame.packet_count()
+
+  is_missing[..frame.data_count()].count(missing => missing)
+}
+
+// Whether the sizes, the counts and the damaged list are just what these losses call for. Only the
+// counts depend on salvage and on the scratched arrivals.
+internal spec fn Received.reports(
+  self,
+  frame: Frame,
+  is_lost: [Bool],
+  arrivals: [List<u8>],
+  salvage: Bool,
+) -> Bool {
   is_missing = still_missing(frame, is_lost)
+  is_left = unsalvaged(arrivals, frame, is_missing)
   is_lost.size == frame.packet_count()
     and @slots.count == frame.slot_count
     and @slots.slot_size == frame.slot_size
-    and @rebuilt == range_list(0, frame.data_count())
-      .count(number => repair.can_rebuild(is_lost, frame.group_count(), number))
-    and @missing == is_missing[..frame.data_count()].count(missing => missing)
-    and every slot in 0..frame.slot_count {
+    and (every slot in 0..frame.slot_count {
       @damaged.has(slot) == has_missing_bit(frame, is_missing, slot)
+    })
+    and if salvage {
+      @rebuilt == rebuildable_count(frame, is_lost) + rebuildable_count(frame, is_left)
+        and @missing == missing_count(frame, still_missing(frame, is_left))
+        and @salvaged == missing_count(frame, is_missing) - missing_count(frame, is_left)
+    } else {
+      @rebuilt == rebuildable_count(frame, is_lost)
+        and @missing == missing_count(frame, is_missing)
+        and @salvaged == 0
     }
 }
 

@@ -132,6 +132,7 @@ fn are_sent(packets: [List<u8>], slots: Slots, frame: Frame) -> Bool {
 }
 
 // The link may lose, repeat and reorder the packets, and add bad ones and other frames' ones.
+// The bad ones may be scratched in any way.
 pub fn receive_after_any_loss(
   slots: Slots,
   frame: Frame,
@@ -139,6 +140,7 @@ pub fn receive_after_any_loss(
   arrivals: [List<u8>],
   max_slots: Int,
   max_bytes: Int,
+  salvage: Bool,
 ) -> Received fails ReceiveError {
   proved require are_sent(packets, slots, frame)
   proved require every bytes in arrivals {
@@ -153,12 +155,16 @@ pub fn receive_after_any_loss(
 
   // With repair on, it costs nothing to lose one packet from each group.
   claim if frame.group_size > 0 and loses_one_per_group(packets, arrivals, frame.group_count()) {
-    succeeds and result.slots == slots and result.damaged.is_empty() and result.missing == 0
+    succeeds
+      and result.slots == slots
+      and result.damaged.is_empty()
+      and result.missing == 0
+      and result.salvaged == 0
   }
 
   proof only_sent_packets_remain(slots, frame, packets, arrivals)
   proof one_loss_per_group_is_repaired(frame, packets, arrivals)
-  received = erec.receive(arrivals, frame.number, max_slots, max_bytes)
+  received = erec.receive(arrivals, frame.number, max_slots, max_bytes, salvage)
   prove received.slots.match_outside(slots, received.damaged)
   prove if received.damaged.first() is some(slot) {
     slot < slots.count

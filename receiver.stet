@@ -51,6 +51,7 @@ pub fn receive(
 
   claim if succeeds { are_ascending_below(result.damaged, result.slots.count) }
 
+  // Salvage has no part in whether it fails, or how.
   claim if every bytes in arrivals { kept(bytes, frame_number) is none } {
     fails :no_packets
   } else if has_conflict(arrivals, frame_number) {
@@ -61,7 +62,7 @@ pub fn receive(
         if given.slot_count > max_slots or given.slot_count * given.slot_size > 8 * max_bytes {
           fails :too_large
         } else {
-          succeeds and result.reports(given, losses(arrivals, given))
+          succeeds and result.reports(given, losses(arrivals, given), arrivals, salvage)
         }
       }
     }
@@ -127,7 +128,7 @@ fn assemble(
   salvage: Bool,
 ) -> Received {
   proved require fit_frame(arrived, frame)
-  claim result.reports(frame, absent_from(arrived, frame))
+  claim result.reports(frame, absent_from(arrived, frame), arrivals, salvage)
   claim are_ascending_below(result.damaged, frame.slot_count)
   claim every sending: Sending {
     if sending.led_to(frame, arrived) { result.slots.match_outside(sending.slots, result.damaged) }
@@ -154,10 +155,17 @@ fn assemble(
   // A scratched piece may be wrong, and so may a piece that's rebuilt from it. So the list has to
   // be made before salvage.
   damaged = damaged_slots(frame, is_lost)
+  spec is_listed = is_lost
   var salvaged = 0
   if salvage {
     salvaged = take_scratched(edit pieces, edit is_lost, frame, arrivals)
+    prove is_lost == unsalvaged(arrivals, frame, is_listed)
     rebuilt += repair.rebuild(edit pieces, edit is_lost, frame.group_count())
+    prove is_lost == still_missing(frame, unsalvaged(arrivals, frame, is_listed))
+  }
+
+  prove every sending: Sending {
+    if sending.led_to(frame, arrived) { repair.match_outside(pieces, sending.pieces, is_listed) }
   }
 
   bytes = pieces.bytes[..frame.byte_count()]
@@ -172,7 +180,7 @@ fn assemble(
       }
     }
   } by {
-    unlisted_slots_are_as_sent(sending, pieces, is_lost, slots, slot)
+    unlisted_slots_are_as_sent(sending, pieces, is_listed, slots, slot)
   }
 
   missing = is_lost[..frame.data_count()].count(lost => lost)
@@ -187,8 +195,27 @@ fn take_scratched(
   frame: Frame,
   arrivals: [List<u8>],
 ) -> Size {
+  proved require pieces.count == frame.packet_count(), pieces.size == frame.piece_size()
+  proved require is_lost.size == pieces.count
+  claim is_lost.size == (old is_lost).size
+  claim every number, lost in is_lost {
+    lost == ((old is_lost)[number] and not has_scratched(arrivals, frame, number))
+  }
+
+  claim result == missing_count(frame, old is_lost) - missing_count(frame, is_lost)
+  claim repair.match_outside(pieces, old pieces, old is_lost)
+  claim never panics
+
   var salvaged = 0
-  for bytes in arrivals {
+  for done, bytes in arrivals {
+    invariant is_lost.size == (old is_lost).size
+    invariant every number, lost in is_lost {
+      lost == ((old is_lost)[number] and not has_scratched(arrivals[..done], frame, number))
+    }
+
+    invariant salvaged == missing_count(frame, old is_lost) - missing_count(frame, is_lost)
+    invariant repair.match_outside(pieces, old pieces, old is_lost)
+
     Packet { number, piece, .. } = Packet.parse_scratched(bytes, frame) else continue
     if not is_lost[number] { continue }
     pieces.mix_in(number, piece)

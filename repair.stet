@@ -24,6 +24,18 @@ pub spec fn are_left_of(pieces: Pieces, sent: Pieces, is_lost: [Bool]) -> Bool {
     }
 }
 
+// Whether the pieces are the same, apart from the lost ones.
+pub spec fn match_outside(pieces: Pieces, others: Pieces, is_lost: [Bool]) -> Bool {
+  pieces.count == others.count
+    and pieces.size == others.size
+    and is_lost.size == others.count
+    and every index in 0..others.count {
+      every at in 0..others.size {
+        is_lost[index] or pieces.byte(index, at) == others.byte(index, at)
+      }
+    }
+}
+
 // Whether a piece is a data piece, and the only lost piece of its group.
 pub spec fn can_rebuild(is_lost: [Bool], group_count: Int, index: Int) -> Bool {
   opaque
@@ -75,6 +87,8 @@ pub fn rebuild(edit pieces: Pieces, edit is_lost: List<Bool>, group_count: Size)
   claim result == range_list(0, pieces.count - group_count)
     .count(index => can_rebuild(old is_lost, group_count, index))
 
+  claim match_outside(pieces, old pieces, old is_lost)
+
   // No piece is rebuilt wrongly.
   claim every sent: Pieces {
     if are_balanced(sent, group_count) and are_left_of(old pieces, sent, old is_lost) {
@@ -100,6 +114,8 @@ pub fn rebuild(edit pieces: Pieces, edit is_lost: List<Bool>, group_count: Size)
         are_left_of(pieces, sent, is_lost)
       }
     }
+
+    invariant match_outside(pieces, old pieces, old is_lost)
 
     proof lone_loss_can_be_rebuilt(old is_lost, group_count, index)
     proof lone_loss_is_the_parity(old pieces, old is_lost, group_count, index)

@@ -65,7 +65,7 @@ proof fn unlisted_slots_are_as_sent(
   slots: Slots,
   slot: Int,
 ) {
-  require sending.is_right(), repair.are_left_of(pieces, sending.pieces, is_missing)
+  require sending.is_right(), repair.match_outside(pieces, sending.pieces, is_missing)
   require slots.count == sending.slots.count, slots.slot_size == sending.slots.slot_size
   require slots.digits().is_prefix_of(digits_of_bytes(pieces.bytes))
   require 0 <= slot < slots.count, not has_missing_bit(sending.frame, is_missing, slot)
