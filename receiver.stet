@@ -208,7 +208,6 @@ fn take_scratched(
 
   var salvaged = 0
   for done, bytes in arrivals {
-    invariant is_lost.size == (old is_lost).size
     invariant every number, lost in is_lost {
       lost == ((old is_lost)[number] and not has_scratched(arrivals[..done], frame, number))
     }

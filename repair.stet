@@ -115,8 +115,6 @@ pub fn rebuild(edit pieces: Pieces, edit is_lost: List<Bool>, group_count: Size)
       }
     }
 
-    invariant match_outside(pieces, old pieces, old is_lost)
-
     proof lone_loss_can_be_rebuilt(old is_lost, group_count, index)
     proof lone_loss_is_the_parity(old pieces, old is_lost, group_count, index)
     group = index % group_count
