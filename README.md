@@ -99,25 +99,43 @@ It prints `2 lost, 2 rebuilt: a heron ate my sandwich` and `3 lost, 1 rebuilt: ?
 | Call | What it does |
 |-|-|
 | `send(slots, frame_number, packet_size, group_size)` | Returns the packets in order, each of exactly `packet_size` bytes. There's one repair packet for each `group_size` data packets, or none if that's 0. |
-| `receive(arrivals, frame_number, max_slots, max_bytes)` | Returns a `Received` from byte strings in any order. It ignores bad packets, other frames' packets and exact repeats. `max_bytes` limits the slots' bytes, and not the packets'. |
-| `Received` | Has `slots` and `damaged`, for `decode`, and how many data pieces were `rebuilt` and are still `missing`. |
+| `receive(arrivals, frame_number, max_slots, max_bytes, salvage = false)` | Returns a `Received` from byte strings in any order. It ignores other frames' packets, exact repeats, and bad packets that it doesn't salvage. `max_bytes` limits the slots' bytes, and not the packets'. |
+| `Received` | Has `slots` and `damaged`, for `decode`, and how many data pieces were `rebuilt`, were `salvaged` and are still `missing`. |
 | `frame_number_of(bytes)` | Returns one packet's frame number, to sort arrivals by, or none if it's bad. |
 
 A frame number is from 0 to 65,535, a packet size from 17 to 65,535, and a group size from 0 to 255. A slot count, a slot size or a packet number is at most 16,777,215. Otherwise `send` fails with a `SendError` that says which, such as `:packet_size(16)`.
 
 | `receive` fails with the first of | When |
 |-|-|
-| `:no_packets` | No packet remains. |
+| `:no_packets` | No good packet of the frame remains. |
 | `:conflict` | Those remaining differ in size, slot count, slot size or group size, or give one number different pieces. |
 | `:too_large` | The frame exceeds either limit. |
 
-Otherwise any one packet is enough. If a group lacks just one packet, and that's a data packet, its piece is rebuilt. Pieces still missing are zeros, and `damaged` names each slot with a bit in one, ascending.
+Otherwise any one good packet is enough. If a group lacks just one packet, and that's a data packet, its piece is rebuilt. Pieces still missing are zeros, and `damaged` names each slot with a bit in one, ascending.
 
 **Checksums don't stop forgery.** Anyone who can put packets on the link can make them pass, and so have wrong items marked `:intact`, or have a frame refused as a conflict. If that matters, authenticate each packet before you pass it on. Random damage passes too, about once in 2^32 damaged packets.
 
 **Drop a frame's old packets before you use its number again.** Two frames with the same number and sizes can be mixed, with nothing listed.
 
 **Set limits that you can afford.** Refusing takes memory only for the packets that arrived. But one packet that's within your limits can make `receive` take about 12 bytes for each of `max_bytes` and 8 to 24 for each of `max_slots`, and `decode` then needs about 70 for each slot.
+
+### Salvaging scratched packets
+One flipped bit fails a packet's checksum, and costs its whole piece. If you'd rather have nearly right bits than zeros, turn salvage on:
+
+```stet
+received = erec.receive(arrivals, frame_number: 7, max_slots: 100, max_bytes: 1_000, salvage: true)
+```
+A packet is *scratched* if its checksum is wrong, but it has the size and the first nine bytes of the frame's good packets, and its number is less than D + R (see "The packet format"). Other bad packets are still ignored.
+
+1. Pieces are first rebuilt from the good packets.
+2. Each packet number, data or repair, that still has no piece takes the piece of the first scratched packet in `arrivals` with that number. A data piece taken this way counts as `salvaged`, and not as rebuilt or missing.
+3. Then, if a group lacks just one piece, and that's a data piece, it's rebuilt, and counts as `rebuilt`.
+
+**The pieces from steps 2 and 3 may be wrong, so their slots are listed as damaged.** That makes `damaged` the same as with salvage off, and it can have slots even when `salvaged` and `missing` are both 0. Items in those slots are `:suspect`, so show their `item.bits()`, and check them as you would any untrusted input. Salvage never changes whether `receive` fails, or how. With it off, `salvaged` is 0.
+
+`frame_number_of` returns none for a scratched packet. So if you sort arrivals by it, pass those that have no frame number to `receive` as well.
+
+In one trial with one bit in 10,000 flipped, 188-byte packets and groups of 10, salvage cut the wrong items among 32,400 from about 8,700 to about 1,100.
 
 ## The format
 For `n` items there are `n` slots, laid end to end with the first bit highest in its byte. In stage `t`, from 0 to `n - 1`, item `i` puts as much of its remainder as fits in slot `(i + t * stride) % n`, after what's already there. The stride is the first number from `(n * 0x9e3779b97f4a7c15) >> 64`, about `0.618 * n`, that shares no factor with `n`. Unused room is zeros.
@@ -143,7 +161,7 @@ The slots' bytes are cut in order into D data pieces, as few as hold them but at
 
 A packet is bad if its size is out of range, its checksum is wrong, or its number is D + R or more by its own header.
 
-Sending and receiving take time that's linear in the bytes and slots. A million slots of 48 bits, in packets of 188 bytes, took about 10 ms to send and 20 ms to receive and repair. The most packets that a frame can have took under 2 s each way, and 1.1 GB, at 17 bytes each.
+Sending and receiving take time that's linear in the bytes and slots. A million slots of 48 bits, in packets of 188 bytes, took about 10 ms to send and 20 ms to receive and repair, or 10 ms to salvage when all but one were scratched. The most packets that a frame can have took under 2 s each way, and 1.1 GB, at 17 bytes each.
 
 ## What's proved
 **Encoding**
@@ -168,12 +186,12 @@ An answer is right if it stops at the end of the item that was sent, whatever fo
 - `Slots` keeps its contents through `slot`, `to_bytes` and `of_bytes`. `to_bytes` returns the fewest bytes that hold the slots, and `Slots.of_bytes` accepts exactly that many.
 - Each read returns the next bits, or fails without moving. None panics, whatever width or count it's given, and none sees anything past the reader's end.
 
-**Packets**
+**Packets, with salvage on or off**
 - `send` fails just when a setting or a number is out of range, and says which. Otherwise its packets are as "The packet format" says.
 - A packet is good just if it follows that format, and changing any one byte of a good packet makes it bad.
-- Whatever is lost, repeated or reordered, and whatever bad packets or other frames' packets come too, every slot that isn't listed is exactly as sent. Within your limits, any one packet is enough.
-- With repair on, if no group loses more than one packet, all the slots come back exactly, with none listed. Losing any R packets in a row is such a case.
-- For any bytes, `receive` fails just as its table says. Otherwise it counts the rebuilt and the missing pieces rightly, and lists exactly the slots with a bit in a missing piece, ascending, once each.
+- Whatever is lost, repeated or reordered, and whatever scratched packets, other bad packets or other frames' packets come too, every slot that isn't listed is exactly as sent. Within your limits, any one good packet is enough.
+- With repair on, if no group loses more than one packet, all the slots come back exactly, with none listed or salvaged. A scratched packet counts as lost here. Losing any R packets in a row is such a case.
+- For any bytes, `receive` fails just as its table says, so salvage changes no failure. Otherwise it counts the rebuilt, the salvaged and the missing pieces rightly. It lists exactly the slots with a bit in a piece that the good packets neither hold nor rebuild, ascending, once each.
 - No bytes make `receive` return more than your limits. Nothing makes it, `send` or `frame_number_of` crash or hang, unless memory runs out.
 
 **Where the proofs stop.** Stet proves `decode` only for the functions that are passed to it. So proved.stet passes one that may fail or stop anywhere in its bits, differently on each call. That's all that `decode` can learn from yours, unless it replaces its reader. The step that asks your function is proved to pass on each question and answer unchanged, but a whole `decode` with a real code is only tested. If a claim of your own relies on `decode`, your release proves it again for your function. Nothing is proved about time or memory.
@@ -186,7 +204,9 @@ An answer is right if it stops at the end of the item that was sent, whatever fo
 - If `read_item` replaces its reader and stops past the bits that it was given, the item counts as not complete.
 - A million items don't stall it, in awkward shapes or after lost packets (test/large.stet).
 - A piece that's still missing comes back as zeros, and a `SendError` holds the number that was wrong.
+- A salvaged piece has the bits of the first scratched packet with its number, and a piece that's rebuilt after salvage is the exclusive-or of the rest of its group. These are compared with a plain model (salvage.tests).
+- Salvage is off unless you ask for it.
 - What `receive` returns decodes to the right items. The proofs show that it's what `decode`'s claims ask for, but none makes both calls.
-- Sending and receiving don't stall on the most slots, the largest slot or the most packets, and a header that claims 35 terabytes is refused at once (test/large_packets.stet).
+- Sending and receiving don't stall on the most slots, the largest slot or the most packets, nor does salvage on a million slots or the most packets, and a header that claims 35 terabytes is refused at once (test/large_packets.stet).
 
 A caller's mistake is checked at run time and panics, as with a number that's too large for the width given to `put`.
