@@ -176,25 +176,33 @@ Sending and receiving take time that's linear in the bytes and slots. A million 
 
 **Decoding, if `read_item` answers rightly**
 - Undamaged data decodes exactly, with every item intact.
-- An item that fits its own slot is found whatever is in the other slots, listed or not. It's intact unless its own slot is listed.
+- An item that fits its own undamaged slot is found whatever is in the other slots, listed or not. It's intact unless its own slot is listed.
 - If every damaged slot is listed, each intact item and each trusted bit is right, and no item is unfinished. An item is then suspect only if `encode` started it in a listed slot, put some of it there or took it past one.
 
-An answer is right if it stops at the end of the item that was sent, whatever follows, and never stops after only a part of it (`is_right_size` in promises.stet). That's up to your function. As an example, it's proved of one for a gamma code.
+An answer is right if it stops at the end of the item that was sent, whatever follows, and never stops after only a part of it (`is_right_size` in promises.stet). That's up to you, and nothing checks it: one item that doesn't end where your function says can leave others wrong and marked `:intact`. As an example, proved.stet proves that a function for a gamma code answers rightly.
 
 **Bits, slots and readers**
 - `Bits` has exactly the right bits after `parse`, `push`, `put`, `extend`, `slice`, `to_bytes` and `of_bytes`, and `==` compares just those.
 - `Slots` keeps its contents through `slot`, `to_bytes` and `of_bytes`. `to_bytes` returns the fewest bytes that hold the slots, and `Slots.of_bytes` accepts exactly that many.
 - Each read returns the next bits, or fails without moving. None panics, whatever width or count it's given, and none sees anything past the reader's end.
 
-**Packets, with salvage on or off**
+**Packets, whatever bytes arrive, with salvage on or off**
 - `send` fails just when a setting or a number is out of range, and says which. Otherwise its packets are as "The packet format" says.
 - A packet is good just if it follows that format, and changing any one byte of a good packet makes it bad.
-- Whatever is lost, repeated or reordered, and whatever scratched packets, other bad packets or other frames' packets come too, every slot that isn't listed is exactly as sent. Within your limits, any one good packet is enough.
-- With repair on, if no group loses more than one packet, all the slots come back exactly, with none listed or salvaged. A scratched packet counts as lost here. Losing any R packets in a row is such a case.
-- For any bytes, `receive` fails just as its table says, so salvage changes no failure. Otherwise it counts the rebuilt, the salvaged and the missing pieces rightly. It lists exactly the slots with a bit in a piece that the good packets neither hold nor rebuild, ascending, once each.
-- No bytes make `receive` return more than your limits. Nothing makes it, `send` or `frame_number_of` crash or hang, unless memory runs out.
+- `receive` fails just as its table says, so salvage changes no failure.
+- Otherwise it counts the rebuilt, the salvaged and the missing pieces rightly. It lists exactly the slots with a bit in a piece that the good packets neither hold nor rebuild, ascending, once each.
+- `receive` never returns more than your limits. Nothing makes it, `send` or `frame_number_of` crash or hang, unless memory runs out.
 
-**Where the proofs stop.** Stet proves `decode` only for the functions that are passed to it. So proved.stet passes one that may fail or stop anywhere in its bits, differently on each call. That's all that `decode` can learn from yours, unless it replaces its reader. The step that asks your function is proved to pass on each question and answer unchanged, but a whole `decode` with a real code is only tested. If a claim of your own relies on `decode`, your release proves it again for your function. Nothing is proved about time or memory.
+**Packets, if every good one with your frame number came from the same `send`**
+
+That leaves out forgery, damage that passes the checksum, and old packets with the same frame number. Otherwise packets may be lost, repeated, reordered or bad, and other frames' may come too. For a frame within your limits, with salvage on or off:
+- Any one of its good packets is enough for `receive` to succeed, and every slot that isn't listed is exactly as sent.
+- With repair on, if no group loses more than one packet, all the slots come back exactly, with none listed or salvaged. A scratched packet counts as lost here. Losing any R packets in a row, and no others, is such a case.
+
+**Where the proofs stop**
+- The proofs take the ranges of a frame number, a packet size and a group size from the code. That they're the ranges given above is only tested.
+- `decode` is proved with a stand-in for your `read_item`, which may fail or stop anywhere in its bits, differently on each call (proved.stet). That covers all that `decode` can learn from yours, unless yours replaces its reader. A whole `decode` with a real code is only tested. If a claim of your own relies on `decode`, your release proves it again for your function.
+- Nothing is proved about time or memory.
 
 ## What's only tested
 - The layout is the one that "The format" describes, with that stride and with zeros in unused room. The proofs only show that `encode` and `decode` agree on it.
