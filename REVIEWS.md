@@ -29,3 +29,42 @@ With salvage on, these give wrong items that are rightly marked suspect, but tha
 ### What's called proved
 - The claims take the ranges of `send`'s settings, and of a good packet's size, from the code's own types. With the largest packet size cut to 1,500 in a scratch copy, every claim was still proved, and three tests failed. So those numbers are only tested.
 - The two promises about lost packets assume that every good packet with the frame's number is one that was sent, and that the frame is within the limits. That leaves out gaps 1 and 3.
+
+## 2027-01-08, second review, at ed8e0ca
+**One bug found, which is slowness and not a wrong answer.**
+
+### Bug: sorting arrivals for salvage as README.md says takes minutes on a long stream
+README.md says to sort arrivals by `frame_number_of`, and for salvage to "pass those that have no frame number to `receive` as well".
+
+- **Input.** A recording of frames 0 to 1,999, each of 32,400 slots of 48 bits, with packet size 188 and group size 10. Each packet whose number is 6 modulo 7 has bit 807 flipped, which is about as many packets as the ticket's one bit in 10,000 hits. Sort them by `frame_number_of`. Receive each frame with salvage on, from its own packets and the 354,000 that have no number.
+- **The right answer** takes about a second. Sorting by each packet's first two bytes gave the same `Received` for every frame in that time, and the ticket asks that receiving stay linear.
+- **What it did.** It took over two minutes, and the time grows with the square of the frames. These times count only the calls to `receive`:
+
+| Frames | As README.md says | Sorted by the first two bytes | Salvage off, good packets only |
+|-|-|-|-|
+| 500 | 3.1 s | 0.2 s | 0.2 s |
+| 1,000 | 17 s | 0.4 s | 0.3 s |
+| 2,000 | 133 s | 1.0 s | 0.7 s |
+| 3,600 | 411 s | 1.7 s | 1.3 s |
+
+With bits flipped at random, 2,000 frames took 108 s. It's the documented way of using `receive` that's slow: each call has to look through the list that it's given. A caller who holds only a few frames at a time won't notice, as 30 frames took 33 ms.
+
+### What else I tried, and found right
+All of it ran from a project that imports the package.
+- **Unusual `read_item` functions:** ones that copy the reader and go back, recurse over a tree, keep what they parse, or call `decode` themselves.
+- **One frame inside another:** a frame's packets as the items of a frame with the same number, with a packet lost.
+- **`Bits` built from itself,** as in `bits.extend(bits)`: 70,000 steps matched plain text, and earlier copies didn't change. The five misuses of private fields and `internal` methods that I tried don't compile.
+- **Other builds:** all of that, and 3,000 damaged frames, gave the same answers in native, development, JavaScript and Wasm builds. Damaged frames also gave the same answers on several threads at once.
+- **More than 2^32 bits,** as one giant item and as 1,001 large ones, went through lost packets and back in under 5 s.
+- **Sizes sorted along the stride,** so that overflows go the longest way: up to 2^20 items, read bit by bit, took under 0.8 s to encode and decode.
+- **Junk:** no string of up to 66,000 bytes that's all zeros or all ones is a good packet. A million forged packets with evenly spaced numbers were refused in under 0.2 s.
+- **A user's own claims:** that `receive` and then `decode` never panic with README.md's `read_word` was proved in 30 s.
+
+### More gaps, for the owner to decide
+README.md names 8 to 11. The words and their packets are as in the first review.
+
+8. **A short burst can pass the checksum.** Exclusive-or bytes 18 to 21 of packet 1 with `61d8f4ee`, a burst of 30 bits across the piece's end and the checksum's start. With all five packets there, nothing is listed and "my" reads as an intact "aB". I had to solve for that pattern, so chance will rarely give it. As in gap 1, a repair packet that contradicts it had arrived.
+9. **With bare slots, a wrong count or slot size can fit the bytes.** One flipped bit makes the slot size 34 and not 35. `Slots.of_bytes` accepts that, three words are unfinished, and "sandwich" is an intact empty word.
+10. **With bare slots, a stranger's count can end the program.** A count of -1 panics. 2^56 slots of size 0 pass `Slots.of_bytes`, and `decode` then runs out of memory.
+11. **One bad slot can reach half of the items.** Of 2^20 items, the first half along the stride from slot 0 have 1 bit, and the rest have 215. Listing slot 0 makes 524,289 suspect. Real data is unlikely to be in that order.
+12. **One kind of caller from before salvage no longer compiles.** `Received { slots, damaged, rebuilt, missing } = erec.receive(…)` runs at e1e516e, and now needs `..` or `salvaged`. The ticket wants existing calls to work unchanged, but it also asks for the new count, and the compiler says what to write.
