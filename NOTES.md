@@ -1,7 +1,7 @@
 # Notes
 
 ## Open questions
-- **Should a piece that's rebuilt from scratched packets have its slots listed?** The ticket lists the slots of salvaged and missing pieces, and says that this one is "rebuilt in the usual way", which lists nothing. But it inherits every wrong bit of the scratched pieces in its group, so leaving it unlisted would break rule 8. I kept the rule: the piece is rebuilt and counted as rebuilt, and its slots are listed. So salvage never shortens the damaged list.
+None.
 
 ## Rules that must always hold
 1. Every item begins at the start of its own slot.
@@ -30,4 +30,3 @@
 - Receiving takes any numbers. No packet remains for a frame number that's out of range, and every frame exceeds a negative limit.
 - Receiving doesn't check that the last data piece is filled with zeros, or that a whole group agrees with its repair piece.
 - A slot of size 0 has no bit in any piece, so receiving never lists it.
-- Salvage believes a scratched packet's number. If the scratch changed it to another number that has no piece, the piece is taken for that one.

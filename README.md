@@ -133,6 +133,8 @@ A packet is *scratched* if its checksum is wrong, but it has the size and the fi
 
 **The pieces from steps 2 and 3 may be wrong, so their slots are listed as damaged.** That makes `damaged` the same as with salvage off, and it can have slots even when `salvaged` and `missing` are both 0. Items in those slots are `:suspect`, so show their `item.bits()`, and check them as you would any untrusted input. Salvage never changes whether `receive` fails, or how. With it off, `salvaged` is 0.
 
+**A scratch in a packet's header can put its whole piece in the wrong place or frame,** since salvage believes the packet number and the frame number that it shows. Its slots are listed there.
+
 `frame_number_of` returns none for a scratched packet. So if you sort arrivals by it, pass those that have no frame number to `receive` as well.
 
 In one trial with one bit in 10,000 flipped, 188-byte packets and groups of 10, salvage cut the wrong items among 32,400 from about 8,700 to about 1,100.
