@@ -4,19 +4,19 @@ import ./erec { Item, Received, Slots, Suspect, receive, send }
 import ./link { Shape, decode_words, five_packets, five_slots, five_words, whole, write_word }
 import ./packet_model { Outcome, hex }
 
-fn flipped(packet: [u8], bits: [Int]) -> List<u8> {
+pub fn flipped(packet: [u8], bits: [Int]) -> List<u8> {
   var bytes = copy packet
   for bit in bits { bytes[bit / 8] ^= u8(0x80) >> (bit % 8) }
   bytes
 }
 
-fn good(numbers: [Int]) -> List<List<u8>> { numbers.map(number => five_packets()[number]) }
+pub fn good(numbers: [Int]) -> List<List<u8>> { numbers.map(number => five_packets()[number]) }
 
-fn scratched(number: Int, bit: Int) -> List<u8> { flipped(five_packets()[number], [bit]) }
+pub fn scratched(number: Int, bit: Int) -> List<u8> { flipped(five_packets()[number], [bit]) }
 
 fn salvage_five(arrivals: [List<u8>]) -> Received { receive(arrivals, 7, 5, 22, salvage: true) }
 
-fn slots_of(digits: Str) -> Slots { Slots.of_bytes(hex(digits), 5, 35) }
+pub fn slots_of(digits: Str) -> Slots { Slots.of_bytes(hex(digits), 5, 35) }
 
 fn last_piece_salvaged(slots: Slots) -> Received {
   Received { slots, damaged: [3, 4], rebuilt: 0, missing: 0, salvaged: 1 }

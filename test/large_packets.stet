@@ -62,6 +62,23 @@ fn try_salvage(shape: Str, slots: Slots, packet_size: Int, group_size: Int, scra
   }
 }
 
+// Every packet arrives, but packet 0 is from a sending whose slots differ in their first bit.
+fn try_old_packet(shape: Str, slots: Slots, packet_size: Int, group_size: Int, damaged: [Int]) {
+  var bytes = slots.to_bytes()
+  bytes[0] ^= 0x80
+  others = Slots.of_bytes(bytes, slots.count, slots.slot_size)
+  old_packet = copy erec.send(others, 7, packet_size, group_size)[0]
+  var packets = erec.send(slots, 7, packet_size, group_size)
+  packets[0] = old_packet
+
+  started = Clock.monotonic()
+  received = erec.receive(packets, 7, slots.count, bytes.size)
+  report_time("{shape}, with an old packet", started)
+  if received != Received { slots: others, damaged, rebuilt: 0, missing: 0 } {
+    fail Mismatch { shape }
+  }
+}
+
 // One packet claims more packets than can be numbered, and is within the limits.
 fn try_lone_packet() {
   count = 10_000_000
@@ -110,6 +127,12 @@ fn main() {
 
   only_repairs = Scratches { first: 1 << 23, first_listed: 1, salvaged: 0, rebuilt: (1 << 23) - 1 }
   try_salvage("the most packets", random_slots(1 << 23, 8), 17, 1, only_repairs)
+
+  // Pieces 0, 3,489 and so on to 31,401 each reach 29 slots, of which the last is 900,190.
+  firsts = [0, 100_018, 200_036, 300_054, 400_072, 500_090, 600_108, 700_126, 800_144, 900_162]
+  first_group = firsts.flat_map(first => List.filled_by(29, at => first + at))
+  try_old_packet("a million slots", random_slots(1_000_000, 48), 188, 10, first_group)
+  try_old_packet("the most packets", random_slots(1 << 23, 8), 17, 1, [0])
 
   try_lone_packet()
   try_refusal()
