@@ -1,8 +1,9 @@
 // Receiving good packets that hold wrong pieces.
+import random
 import ./erec { Received, Slots, Suspect, receive, send }
-import ./link { decode_words, five_packets, five_slots, whole, write_word }
-import ./packet_model { hex }
-import ./salvage { good, scratched, slots_of }
+import ./link { Shape, decode_words, five_packets, five_slots, whole, write_word }
+import ./packet_model { Outcome, hex, with_checksum }
+import ./salvage { flipped, good, scratched, slots_of }
 
 // A packet that's left over from an older frame with the same number and sizes.
 fn old_packet(number: Int) -> List<u8> {
@@ -55,4 +56,69 @@ test "a group that disagrees changes no failure" {
   is_on = each(false, true)
   expect receive(five_packets() + [old_packet(1)], 7, 5, 22, salvage: is_on) fails :conflict
   expect receive(good([0, 2, 3, 4]) + [old_packet(1)], 7, 4, 22, salvage: is_on) fails :too_large
+}
+
+// Flips these bits of a packet's piece, and makes its checksum right.
+fn forged(packet: [u8], bits: [Int]) -> List<u8> {
+  with_checksum(flipped(packet[..packet.size - 4], bits.map(bit => 96 + bit)))
+}
+
+test "if each group has one packet wrong, one lost or neither, the unlisted slots are as sent" (
+  shape: Shape,
+  seed: Int,
+) {
+  var rng = random.new(seed)
+  sent = shape.random_slots(edit rng)
+  older = shape.packets_of(shape.random_slots(edit rng))
+  var arrivals = shape.packets_of(sent)
+  (_, group_count) = packet_model.packet_counts(shape.header(), shape.piece_size)
+  for group in 0..group_count {
+    number = group + group_count * rng.below((arrivals.size - group).ceil_div(group_count))
+    match rng.below(4) {
+      0 => arrivals[number] = older[number]
+      1 => arrivals[number] = forged(arrivals[number], [rng.below(8 * shape.piece_size)])
+      2 => arrivals[number] = flipped(arrivals[number], [rng.below(8 * arrivals[number].size)])
+      else => {}
+    }
+  }
+
+  rng.shuffle(edit arrivals)
+  for is_on in [false, true] {
+    received = receive(arrivals, shape.frame, sent.count, sent.to_bytes().size, salvage: is_on)
+    for slot in 0..sent.count {
+      expect received.damaged.has(slot) or received.slots.slot(slot) == sent.slot(slot)
+    }
+  }
+}
+
+fn outcome_of(received: Received) -> Outcome {
+  Received { slots, damaged, rebuilt, missing, salvaged } = received
+  Outcome { bytes: slots.to_bytes(), damaged, rebuilt, missing, salvaged }
+}
+
+// Forgeries all flip the same bit, so two in one group cancel out.
+test "every mix of a small frame's right, forged, scratched and lost packets is as the model says" {
+  (count, slot_size) = each((0, 9), (3, 0), (1, 24), (5, 7))
+  shape = Shape { frame: 7, count, slot_size, piece_size: 2, group_size: each(0, 1, 2, 3) }
+  var rng = random.new(1)
+  packets = shape.packets_of(shape.random_slots(edit rng))
+  for choice in 0..4.pow(packets.size) {
+    var passing = List<List<u8>>(), failing = List<List<u8>>()
+    bit = rng.below(16)
+    for number, packet in packets {
+      match choice / 4.pow(number) % 4 {
+        0 => passing.push(packet)
+        1 => passing.push(forged(packet, [bit]))
+        2 => failing.push(flipped(packet, [96 + rng.below(16)]))
+        else => {}
+      }
+    }
+
+    if passing.is_empty() { continue }
+    arrivals = failing + passing
+    expect outcome_of(receive(arrivals, 7, 5, 5))
+      == packet_model.salvaged_outcome(shape.header(), 2, passing)
+    expect outcome_of(receive(arrivals, 7, 5, 5, salvage: true))
+      == packet_model.salvaged_outcome(shape.header(), 2, arrivals)
+  }
 }

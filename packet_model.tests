@@ -94,6 +94,7 @@ pub fn salvaged_outcome(header: Header, piece_size: Size, arrivals: [List<u8>]) 
   ours = arrivals.filter(bytes => bytes.size == like.size and bytes[..9] == like[..9])
   var pieces = Map<Int, List<u8>>()
   _ = take_first(edit pieces, ours.filter(bytes => is_checked(bytes)), data_count + repair_count)
+  disputed = disagreeing_numbers(pieces, data_count, repair_count)
   sure = rebuild_lone(edit pieces, data_count, repair_count)
   taken =
     take_first(edit pieces, ours.filter(bytes => not is_checked(bytes)), data_count + repair_count)
@@ -104,7 +105,7 @@ pub fn salvaged_outcome(header: Header, piece_size: Size, arrivals: [List<u8>]) 
     expected.bytes.extend(pieces.get(number) else List.filled(piece_size, u8(0)))
     if taken.has(number) { expected.salvaged += 1 }
     if not pieces.has(number) { expected.missing += 1 }
-    if pieces.has(number) and not taken.has(number) and not unsure.has(number) { continue }
+    if pieces.has(number) and not (taken + unsure + disputed).has(number) { continue }
     for bit in 8 * piece_size * number
         ..min(8 * piece_size * (number + 1), header.count * header.slot_size) {
       expected.damaged.push_unique(bit / header.slot_size)
@@ -139,20 +140,46 @@ fn take_first(edit pieces: Map<Int, List<u8>>, packets: [List<u8>], count: Int) 
 fn rebuild_lone(edit pieces: Map<Int, List<u8>>, data_count: Int, repair_count: Int) -> List<Int> {
   var rebuilt = List<Int>()
   for group in 0..repair_count {
-    members = List
-      .filled_by(data_count + repair_count, number => number)
-      .filter(number => number % repair_count == group)
+    members = members_of(group, data_count, repair_count)
     [lacked] = members.filter(number => not pieces.has(number)) else continue
     if lacked >= data_count { continue }
-    others = members.filter_map(number => copy pieces.get(number))
-    var piece = List.filled(others[0].size, u8(0))
-    for other in others {
-      for at, byte in other { piece[at] ^= byte }
-    }
-
-    pieces[lacked] = piece
+    pieces[lacked] = exclusive_or(members.filter_map(number => copy pieces.get(number)))
     rebuilt.push(lacked)
   }
 
   rebuilt
+}
+
+// Returns the numbers in each whole group whose repair piece isn't the exclusive-or of its data.
+fn disagreeing_numbers(
+  pieces: Map<Int, List<u8>>,
+  data_count: Int,
+  repair_count: Int,
+) -> List<Int> {
+  var numbers = List<Int>()
+  for group in 0..repair_count {
+    members = members_of(group, data_count, repair_count)
+    held = members.filter_map(number => copy pieces.get(number))
+    if held.size == members.size and held[held.size - 1] != exclusive_or(held[..held.size - 1]) {
+      numbers.extend(members)
+    }
+  }
+
+  numbers
+}
+
+// The repair packet's number is the last.
+fn members_of(group: Int, data_count: Int, repair_count: Int) -> List<Int> {
+  List
+    .filled_by(data_count + repair_count, number => number)
+    .filter(number => number % repair_count == group)
+}
+
+fn exclusive_or(pieces: [List<u8>]) -> List<u8> {
+  var mixed = List.filled(pieces[0].size, u8(0))
+  for piece in pieces {
+    for at, byte in piece { mixed[at] ^= byte }
+  }
+
+  mixed
 }

@@ -167,3 +167,31 @@ internal spec fn Sending.explains(self, arrivals: [List<u8>], frame_number: Int)
     if kept(bytes, frame_number) is some(given) { @has(given) }
   }
 }
+
+// Like `explains`, but a good packet may hold a wrong piece if the rest of its group came as sent.
+internal spec fn Sending.exposes_wrong_pieces(
+  self,
+  arrivals: [List<u8>],
+  frame_number: Int,
+) -> Bool {
+  opaque
+
+  @is_right() and every bytes in arrivals {
+    if kept(bytes, frame_number) is some(given) {
+      @has(given) or (given.frame == @frame and @has_rest_of_group(arrivals, given.number))
+    }
+  }
+}
+
+// Whether repair is on, and every other packet of this one's group arrived as it was sent.
+internal spec fn Sending.has_rest_of_group(self, arrivals: [List<u8>], number: Int) -> Bool {
+  opaque
+
+  @frame.group_count() > 0 and every other in 0..@frame.packet_count() {
+    if other != number and other % @frame.group_count() == number % @frame.group_count() {
+      any bytes in arrivals {
+        kept(bytes, @frame.number) is some(given) and given.number == other and @has(given)
+      }
+    }
+  }
+}

@@ -75,6 +75,13 @@ pub fn receive(
     }
   }
 
+  // That holds even if some good packets hold wrong pieces, so long as their groups can show it.
+  claim every sending: Sending {
+    if succeeds and sending.exposes_wrong_pieces(arrivals, frame_number) {
+      result.slots.match_outside(sending.slots, result.damaged)
+    }
+  }
+
   Gathered { frame, arrived } = gather(arrivals, frame_number)
   if frame.slot_count > max_slots or frame.byte_count() > max_bytes { fail :too_large }
   prove absent_from(arrived, frame) == losses(arrivals, frame)
