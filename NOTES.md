@@ -16,6 +16,8 @@ None.
 10. No bytes, even forged ones, make receiving crash, hang or return more than my limits.
 11. Salvage is off unless I ask for it. With it off, scratched packets change no answer, and no piece is salvaged.
 12. Turning salvage on never changes whether receiving fails, or with which failure.
+13. With repair on, if a good packet arrives for every number of a group and just one holds a wrong piece, every slot that it makes wrong is listed.
+14. If every good packet of a frame came from one sending, no group disagrees. Rules 8 and 9 are about such arrivals.
 
 ## Other rules
 - No items make no slots, and items that are all empty make slots of size 0.
@@ -28,5 +30,5 @@ None.
 - A frame may have exactly 16,777,216 packets, since they're numbered from 0.
 - A header that implies more packets than that doesn't make its packet bad. Within my limits it's received, and the packets that can't be numbered count as lost.
 - Receiving takes any numbers. No packet remains for a frame number that's out of range, and every frame exceeds a negative limit.
-- Receiving doesn't check that the last data piece is filled with zeros, or that a whole group agrees with its repair piece.
+- Receiving doesn't check that the last data piece is filled with zeros. But the filling is part of the piece, so a wrong bit there makes a whole group disagree.
 - A slot of size 0 has no bit in any piece, so receiving never lists it.

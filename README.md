@@ -113,9 +113,13 @@ A frame number is from 0 to 65,535, a packet size from 17 to 65,535, and a group
 
 Otherwise any one good packet is enough. If a group lacks just one packet, and that's a data packet, its piece is rebuilt. Pieces still missing are zeros, and `damaged` names each slot with a bit in one, ascending.
 
+A group *disagrees* if a good packet arrived for every one of its numbers, and its repair piece isn't the exclusive-or of its data pieces. Nothing shows which packet is wrong, so `damaged` also names each slot with a bit in any of that group's data pieces, with salvage on or off. The pieces stay as they arrived, and count as neither rebuilt, salvaged nor missing. It's no failure, and other groups are unaffected.
+
+**A group that lacks a good packet can't be checked, nor can a frame without repair.** There, a good packet with a wrong piece goes unlisted, and so does a piece that's rebuilt from it. Several wrong pieces in one group can also cancel out, as they do if all its packets are from an older frame.
+
 **Checksums don't stop forgery.** Anyone who can put packets on the link can make them pass, and so have wrong items marked `:intact`, or have a frame refused as a conflict. If that matters, authenticate each packet before you pass it on. Random damage passes too, about once in 2^32 damaged packets.
 
-**Drop a frame's old packets before you use its number again.** Two frames with the same number and sizes can be mixed, with nothing listed.
+**Drop a frame's old packets before you use its number again.** Two frames with the same number and sizes can be mixed, with nothing listed unless a group disagrees.
 
 **Set limits that you can afford.** Refusing takes memory only for the packets that arrived. But one packet that's within your limits can make `receive` take about 12 bytes for each of `max_bytes` and 8 to 24 for each of `max_slots`, and `decode` then needs about 70 for each slot.
 
@@ -163,7 +167,7 @@ The slots' bytes are cut in order into D data pieces, as few as hold them but at
 
 A packet is bad if its size is out of range, its checksum is wrong, or its number is D + R or more by its own header.
 
-Sending and receiving take time that's linear in the bytes and slots. A million slots of 48 bits, in packets of 188 bytes, took about 10 ms to send and 20 ms to receive and repair, or 10 ms to salvage when all but one were scratched. The most packets that a frame can have took under 2 s each way, and 1.1 GB, at 17 bytes each.
+Sending and receiving take time that's linear in the bytes and slots. A million slots of 48 bits, in packets of 188 bytes, took about 10 ms to send and 20 ms to receive and repair, or 10 ms to salvage when all but one were scratched. The most packets that a frame can have took about 1 s to send and 2 s to receive, and 1.7 GB, at 17 bytes each.
 
 ## What's proved
 **Encoding**
@@ -192,14 +196,18 @@ An answer is right if it stops at the end of the item that was sent, whatever fo
 - `send` fails just when a setting or a number is out of range, and says which. Otherwise its packets are as "The packet format" says.
 - A packet is good just if it follows that format, and changing any one byte of a good packet makes it bad.
 - `receive` fails just as its table says, so salvage changes no failure.
-- Otherwise it counts the rebuilt, the salvaged and the missing pieces rightly. It lists exactly the slots with a bit in a piece that the good packets neither hold nor rebuild, ascending, once each.
+- Otherwise it counts the rebuilt, the salvaged and the missing pieces rightly. It lists exactly the slots with a bit in a piece that the good packets neither hold nor rebuild, or whose group disagrees, ascending, once each.
 - `receive` never returns more than your limits. Nothing makes it, `send` or `frame_number_of` crash or hang, unless memory runs out.
 
 **Packets, if every good one with your frame number came from the same `send`**
 
 That leaves out forgery, damage that passes the checksum, and old packets with the same frame number. Otherwise packets may be lost, repeated, reordered or bad, and other frames' may come too. For a frame within your limits, with salvage on or off:
 - Any one of its good packets is enough for `receive` to succeed, and every slot that isn't listed is exactly as sent.
+- No group disagrees, so a slot is listed only for a piece that the good packets neither hold nor rebuild.
 - With repair on, if no group loses more than one packet, all the slots come back exactly, with none listed or salvaged. A scratched packet counts as lost here. Losing any R packets in a row, and no others, is such a case.
+
+**Packets, if some good ones hold wrong pieces**
+- With repair on, if the rest of each such packet's group arrives as it was sent, every slot that isn't listed is still exactly as sent, with salvage on or off. Other groups may lose any of their packets.
 
 **Where the proofs stop**
 - The proofs take the ranges of a frame number, a packet size and a group size from the code. That they're the ranges given above is only tested.
@@ -215,8 +223,9 @@ That leaves out forgery, damage that passes the checksum, and old packets with t
 - A million items don't stall it, in awkward shapes or after lost packets (test/large.stet).
 - A piece that's still missing comes back as zeros, and a `SendError` holds the number that was wrong.
 - A salvaged piece has the bits of the first scratched packet with its number, and a piece that's rebuilt after salvage is the exclusive-or of the rest of its group. These are compared with a plain model (salvage.tests).
+- The pieces of a group that disagrees come back as they arrived (disagreement.tests).
 - Salvage is off unless you ask for it.
 - What `receive` returns decodes to the right items. The proofs show that it's what `decode`'s claims ask for, but none makes both calls.
-- Sending and receiving don't stall on the most slots, the largest slot or the most packets, nor does salvage on a million slots or the most packets, and a header that claims 35 terabytes is refused at once (test/large_packets.stet).
+- Sending and receiving don't stall on the most slots, the largest slot or the most packets, nor does salvage or a group that disagrees on a million slots or the most packets, and a header that claims 35 terabytes is refused at once (test/large_packets.stet).
 
 A caller's mistake is checked at run time and panics, as with a number that's too large for the width given to `put`.

@@ -97,6 +97,60 @@ internal spec fn still_missing(frame: Frame, is_lost: [Bool]) -> [Bool] {
     .map(number => is_lost[number] and not repair.can_rebuild(is_lost, frame.group_count(), number))
 }
 
+// One byte of the piece in a good packet with this number, or 0 if none arrived. Unless there's a
+// conflict, they all have the same piece.
+internal spec fn good_byte(arrivals: [List<u8>], frame: Frame, number: Int, at: Int) -> u8 {
+  opaque
+
+  found = arrivals.find_where(
+    bytes => kept(bytes, frame.number) is some(given) and given.number == number
+  ) else return 0
+  first = kept(arrivals[found], frame.number) else return 0
+  first.piece.get(at) else 0
+}
+
+// The exclusive-or of one byte of each of a group's good pieces that come before `end`.
+internal spec fn good_parity(
+  arrivals: [List<u8>],
+  frame: Frame,
+  group: Int,
+  at: Int,
+  end: Int,
+) -> u8 {
+  if end <= 0 or frame.group_count() == 0 { return 0 }
+  earlier = good_parity(arrivals, frame, group, at, end - 1)
+  if (end - 1) % frame.group_count() != group { return earlier }
+  earlier ^ good_byte(arrivals, frame, end - 1, at)
+}
+
+// Whether a good packet arrived for every number in this one's group, and its repair piece isn't
+// the exclusive-or of its data pieces, so that of them all isn't zero.
+internal spec fn group_disagrees(arrivals: [List<u8>], frame: Frame, number: Int) -> Bool {
+  opaque
+
+  if frame.group_count() == 0 { return false }
+  group = number % frame.group_count()
+  (every other, lost in losses(arrivals, frame) {
+    not lost or other % frame.group_count() != group
+  })
+    and any at in 0..frame.piece_size() {
+      good_parity(arrivals, frame, group, at, frame.packet_count()) != 0
+    }
+}
+
+// For each of a frame's pieces, whether it's missing or its group disagrees.
+internal spec fn doubts(arrivals: [List<u8>], frame: Frame, is_missing: [Bool]) -> [Bool] {
+  opaque
+
+  claim result.size == is_missing.size
+  claim every number, doubted in result {
+    doubted == (is_missing[number] or group_disagrees(arrivals, frame, number))
+  }
+
+  range_list(0, is_missing.size)
+    .map(number => is_missing[number] or group_disagrees(arrivals, frame, number))
+}
+
 internal spec fn has_missing_bit(frame: Frame, is_missing: [Bool], slot: Int) -> Bool {
   opaque
 
@@ -148,7 +202,7 @@ internal spec fn Received.reports(
     and @slots.count == frame.slot_count
     and @slots.slot_size == frame.slot_size
     and (every slot in 0..frame.slot_count {
-      @damaged.has(slot) == has_missing_bit(frame, is_missing, slot)
+      @damaged.has(slot) == has_missing_bit(frame, doubts(arrivals, frame, is_missing), slot)
     })
     and if salvage {
       @rebuilt == rebuildable_count(frame, is_lost) + rebuildable_count(frame, is_left)

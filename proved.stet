@@ -153,6 +153,17 @@ pub fn receive_after_any_loss(
   claim if any bytes in packets { arrivals.has(bytes) } { succeeds }
   claim if succeeds { result.slots.match_outside(slots, result.damaged) }
 
+  // No group disagrees, so a slot is listed only for a piece that's lost and can't be rebuilt.
+  claim if succeeds {
+    every slot in 0..slots.count {
+      result.damaged.has(slot) == erec.has_missing_bit(
+        frame,
+        erec.still_missing(frame, erec.losses(arrivals, frame)),
+        slot,
+      )
+    }
+  }
+
   // With repair on, it costs nothing to lose one packet from each group.
   claim if frame.group_size > 0 and loses_one_per_group(packets, arrivals, frame.group_count()) {
     succeeds
@@ -163,6 +174,7 @@ pub fn receive_after_any_loss(
   }
 
   proof only_sent_packets_remain(slots, frame, packets, arrivals)
+  proof only_missing_pieces_are_doubted(slots, frame, arrivals)
   proof one_loss_per_group_is_repaired(frame, packets, arrivals)
   received = erec.receive(arrivals, frame.number, max_slots, max_bytes, salvage)
   prove received.slots.match_outside(slots, received.damaged)

@@ -33,8 +33,9 @@ pub fn frame_number_of(bytes: [u8]) -> Int? {
 
 // Returns a frame's slots from whatever arrived, in any order. Bad packets, other frames' packets
 // and exact repeats are ignored. `max_bytes` limits the slots' bytes, as `Slots.to_bytes` gives
-// them. With `salvage`, packets that fail their checksum fill in what would be zeros, and those
-// slots are still listed as damaged.
+// them. If a whole group arrives but disagrees with its repair piece, its slots are listed as
+// damaged. With `salvage`, packets that fail their checksum fill in what would be zeros, and those
+// slots are still listed.
 pub fn receive(
   arrivals: [List<u8>],
   frame_number: Int,
@@ -84,7 +85,15 @@ pub fn receive(
 
   Gathered { frame, arrived } = gather(arrivals, frame_number)
   if frame.slot_count > max_slots or frame.byte_count() > max_bytes { fail :too_large }
-  prove absent_from(arrived, frame) == losses(arrivals, frame)
+  proof gathered_pieces_are_good(arrivals, frame, arrived)
+  prove every sending: Sending {
+    if sending.explains(arrivals, frame_number)
+        or sending.exposes_wrong_pieces(arrivals, frame_number) {
+      sending.led_to(frame, arrivals)
+    }
+  } by {
+    wrong_pieces_are_alone(sending, arrivals, frame, arrived)
+  }
 
   assemble(frame, arrived, arrivals, salvage)
 }
@@ -134,11 +143,11 @@ fn assemble(
   arrivals: [List<u8>],
   salvage: Bool,
 ) -> Received {
-  proved require fit_frame(arrived, frame)
-  claim result.reports(frame, absent_from(arrived, frame), arrivals, salvage)
+  proved require fit_frame(arrived, frame), are_good_pieces(arrived, arrivals, frame)
+  claim result.reports(frame, losses(arrivals, frame), arrivals, salvage)
   claim are_ascending_below(result.damaged, frame.slot_count)
   claim every sending: Sending {
-    if sending.led_to(frame, arrived) { result.slots.match_outside(sending.slots, result.damaged) }
+    if sending.led_to(frame, arrivals) { result.slots.match_outside(sending.slots, result.damaged) }
   }
 
   claim never panics
@@ -147,32 +156,37 @@ fn assemble(
   var is_lost = List.filled(frame.packet_count(), true)
   for number, piece in arrived {
     invariant every index, lost in is_lost { lost == (_rest.has(index) or not arrived.has(index)) }
-    invariant every sending: Sending {
-      if sending.led_to(frame, arrived) { repair.are_left_of(pieces, sending.pieces, is_lost) }
-    }
+    invariant are_placed(pieces, is_lost, arrivals, frame)
 
     pieces.mix_in(number, piece)
     is_lost[number] = false
   }
 
-  prove is_lost == absent_from(arrived, frame)
-  var rebuilt = repair.rebuild(edit pieces, edit is_lost, frame.group_count())
-  prove is_lost == still_missing(frame, absent_from(arrived, frame))
+  prove is_lost == losses(arrivals, frame)
+  spec placed = pieces
+  findings = repair.rebuild(edit pieces, edit is_lost, frame.group_count())
+  spec is_missing = is_lost
+  prove is_missing == still_missing(frame, losses(arrivals, frame))
 
-  // A scratched piece may be wrong, and so may a piece that's rebuilt from it. So the list has to
-  // be made before salvage.
-  damaged = damaged_slots(frame, is_lost)
-  spec is_listed = is_lost
-  var salvaged = 0
+  // A scratched piece may be wrong, and so may a piece that's rebuilt from it. Nor can it dispute a
+  // good one. So the list has to be made before salvage.
+  is_listed = List.filled_by(is_lost.size, number => is_lost[number] or findings.disputes(number))
+  proof placed_pieces_show_disputes(placed, arrivals, frame)
+  prove is_listed == doubts(arrivals, frame, is_missing)
+  damaged = damaged_slots(frame, is_listed)
+  spec repaired = pieces
+  var rebuilt = findings.rebuilt, salvaged = 0
   if salvage {
     salvaged = take_scratched(edit pieces, edit is_lost, frame, arrivals)
-    prove is_lost == unsalvaged(arrivals, frame, is_listed)
-    rebuilt += repair.rebuild(edit pieces, edit is_lost, frame.group_count())
-    prove is_lost == still_missing(frame, unsalvaged(arrivals, frame, is_listed))
+    prove is_lost == unsalvaged(arrivals, frame, is_missing)
+    rebuilt += repair.rebuild(edit pieces, edit is_lost, frame.group_count()).rebuilt
+    prove is_lost == still_missing(frame, unsalvaged(arrivals, frame, is_missing))
   }
 
   prove every sending: Sending {
-    if sending.led_to(frame, arrived) { repair.match_outside(pieces, sending.pieces, is_listed) }
+    if sending.led_to(frame, arrivals) { repair.match_outside(pieces, sending.pieces, is_listed) }
+  } by {
+    undoubted_pieces_are_as_sent(sending, arrivals, placed, repaired)
   }
 
   bytes = pieces.bytes[..frame.byte_count()]
@@ -182,7 +196,7 @@ fn assemble(
 
   prove every sending: Sending {
     every slot in 0..slots.count {
-      if sending.led_to(frame, arrived) and not damaged.has(slot) {
+      if sending.led_to(frame, arrivals) and not damaged.has(slot) {
         slots.slot_digits(slot) == sending.slots.slot_digits(slot)
       }
     }
@@ -232,13 +246,13 @@ fn take_scratched(
   salvaged
 }
 
-// Returns the slots that have a bit in a lost piece. Neighbors share at most one piece, so the work
-// is linear in the slots and the pieces.
-fn damaged_slots(frame: Frame, is_lost: [Bool]) -> List<Int> {
-  proved require is_lost.size == frame.packet_count()
+// Returns the slots that have a bit in a listed piece. Neighbors share at most one piece, so the
+// work is linear in the slots and the pieces.
+fn damaged_slots(frame: Frame, is_listed: [Bool]) -> List<Int> {
+  proved require is_listed.size == frame.packet_count()
   claim are_ascending_below(result, frame.slot_count)
   claim every slot in 0..frame.slot_count {
-    result.has(slot) == has_missing_bit(frame, is_lost, slot)
+    result.has(slot) == has_missing_bit(frame, is_listed, slot)
   }
 
   claim never panics
@@ -250,8 +264,8 @@ fn damaged_slots(frame: Frame, is_lost: [Bool]) -> List<Int> {
 
     first = frame.piece_of_bit(slot * frame.slot_size)
     last = frame.piece_of_bit((slot + 1) * frame.slot_size - 1)
-    proof slot_spans_its_pieces(frame, is_lost, slot, first, last)
-    if is_lost[first..last + 1].has(true) { damaged.push(slot) }
+    proof slot_spans_its_pieces(frame, is_listed, slot, first, last)
+    if is_listed[first..last + 1].has(true) { damaged.push(slot) }
   }
 
   damaged

@@ -48,6 +48,37 @@ pub spec fn can_rebuild(is_lost: [Bool], group_count: Int, index: Int) -> Bool {
     }
 }
 
+// Whether a piece's group has lost nothing, and yet its exclusive-or isn't zero.
+pub spec fn is_disputed(pieces: Pieces, is_lost: [Bool], group_count: Int, index: Int) -> Bool {
+  opaque
+
+  group_count > 0
+    and (every other, lost in is_lost { not lost or other % group_count != index % group_count })
+    and any at in 0..pieces.size {
+      pieces.parity(group_count, index % group_count, at, pieces.count) != 0
+    }
+}
+
+// Whether each piece that can be rebuilt has its group's exclusive-or mixed in, and no other
+// changed.
+pub spec fn are_rebuilt_from(
+  pieces: Pieces,
+  given: Pieces,
+  is_lost: [Bool],
+  group_count: Int,
+) -> Bool {
+  pieces.count == given.count and pieces.size == given.size and every index in 0..given.count {
+    every at in 0..given.size {
+      pieces.byte(index, at)
+        == if group_count > 0 and can_rebuild(is_lost, group_count, index) {
+          given.byte(index, at) ^ given.parity(group_count, index % group_count, at, given.count)
+        } else {
+          given.byte(index, at)
+        }
+    }
+  }
+}
+
 // Fills in the repair pieces, which come last and have to be zeros.
 pub fn add_repairs(edit pieces: Pieces, group_count: Size) {
   require group_count <= pieces.count
@@ -74,9 +105,17 @@ pub fn add_repairs(edit pieces: Pieces, group_count: Size) {
   proof repairs_balance_groups(old pieces, pieces, group_count)
 }
 
-// Rebuilds each data piece that's the only lost piece of its group, and returns how many that was.
-// Lost pieces have to be zeros.
-pub fn rebuild(edit pieces: Pieces, edit is_lost: List<Bool>, group_count: Size) -> Size {
+// How many pieces were rebuilt, and for each group, whether it disagrees.
+pub data Findings { rebuilt: Size, disagrees: List<Bool> }
+
+// Nothing shows which piece of a group that disagrees is wrong, so all of them are in doubt.
+pub fn Findings.disputes(self, index: Size) -> Bool {
+  not @disagrees.is_empty() and @disagrees[index % @disagrees.size]
+}
+
+// Rebuilds each data piece that's the only lost piece of its group, and checks each group that has
+// lost none. Lost pieces have to be zeros.
+pub fn rebuild(edit pieces: Pieces, edit is_lost: List<Bool>, group_count: Size) -> Findings {
   require group_count <= pieces.count, is_lost.size == pieces.count
   claim pieces.count == old pieces.count and pieces.size == old pieces.size
   claim is_lost.size == pieces.count
@@ -84,10 +123,15 @@ pub fn rebuild(edit pieces: Pieces, edit is_lost: List<Bool>, group_count: Size)
     lost == ((old is_lost)[index] and not can_rebuild(old is_lost, group_count, index))
   }
 
-  claim result == range_list(0, pieces.count - group_count)
+  claim result.rebuilt == range_list(0, pieces.count - group_count)
     .count(index => can_rebuild(old is_lost, group_count, index))
 
+  claim every index in 0..pieces.count {
+    result.disputes(index) == is_disputed(old pieces, old is_lost, group_count, index)
+  }
+
   claim match_outside(pieces, old pieces, old is_lost)
+  claim are_rebuilt_from(pieces, old pieces, old is_lost, group_count)
 
   // No piece is rebuilt wrongly.
   claim every sent: Pieces {
@@ -98,7 +142,7 @@ pub fn rebuild(edit pieces: Pieces, edit is_lost: List<Bool>, group_count: Size)
 
   claim never panics
 
-  if group_count == 0 { return 0 }
+  if group_count == 0 { return Findings { rebuilt: 0, disagrees: [] } }
   losses = count_losses(is_lost, group_count)
   parities = pieces.parities(group_count)
   var rebuilt = 0
@@ -107,6 +151,17 @@ pub fn rebuild(edit pieces: Pieces, edit is_lost: List<Bool>, group_count: Size)
       lost
         == ((old is_lost)[other]
           and not (other < index and can_rebuild(old is_lost, group_count, other)))
+    }
+
+    invariant every other in 0..pieces.count {
+      every at in 0..pieces.size {
+        pieces.byte(other, at)
+          == if other < index and can_rebuild(old is_lost, group_count, other) {
+            (old pieces).byte(other, at) ^ parities.byte(other % group_count, at)
+          } else {
+            (old pieces).byte(other, at)
+          }
+      }
     }
 
     invariant every sent: Pieces {
@@ -125,7 +180,12 @@ pub fn rebuild(edit pieces: Pieces, edit is_lost: List<Bool>, group_count: Size)
     }
   }
 
-  rebuilt
+  disagrees = List.filled_by(
+    group_count,
+    group => losses[group] == 0 and parities.piece(group).any(byte => byte != 0),
+  )
+
+  Findings { rebuilt, disagrees }
 }
 
 // Returns how many pieces each group has lost.

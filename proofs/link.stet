@@ -34,6 +34,24 @@ proof fn only_sent_packets_remain(
   }
 }
 
+proof fn only_missing_pieces_are_doubted(slots: Slots, frame: Frame, arrivals: [List<u8>]) {
+  spec is_missing = erec.still_missing(frame, erec.losses(arrivals, frame))
+
+  require any pieces: Pieces {
+    Sending { slots, frame, pieces }.explains(arrivals, frame.number)
+  }
+
+  claim erec.doubts(arrivals, frame, is_missing) == is_missing
+
+  prove every pieces: Pieces {
+    if Sending { slots, frame, pieces }.explains(arrivals, frame.number) {
+      erec.doubts(arrivals, frame, is_missing) == is_missing
+    }
+  } by {
+    erec.one_sending_never_disagrees(Sending { slots, frame, pieces }, arrivals)
+  }
+}
+
 proof fn one_loss_per_group_is_repaired(frame: Frame, packets: [List<u8>], arrivals: [List<u8>]) {
   spec is_missing = erec.still_missing(frame, erec.losses(arrivals, frame))
 

@@ -26,14 +26,214 @@ spec fn are_gathered(
     }
 }
 
-spec fn absent_from(arrived: Map<Int, [u8]>, frame: Frame) -> [Bool] {
-  range_list(0, frame.packet_count()).map(number => not arrived.has(number))
+// Whether the map has just the good packets' numbers, and their bytes.
+spec fn are_good_pieces(arrived: Map<Int, [u8]>, arrivals: [List<u8>], frame: Frame) -> Bool {
+  (every number, lost in losses(arrivals, frame) { lost == not arrived.has(number) })
+    and every number, piece in arrived {
+      every at, byte in piece { byte == good_byte(arrivals, frame, number, at) }
+    }
 }
 
-// Whether each piece that arrived is the one that was sent.
-spec fn Sending.led_to(self, frame: Frame, arrived: Map<Int, [u8]>) -> Bool {
-  @is_right() and @frame == frame and every number, piece in arrived {
-    every at, byte in piece { byte == @pieces.byte(number, at) }
+proof fn gathered_pieces_are_good(arrivals: [List<u8>], frame: Frame, arrived: Map<Int, [u8]>) {
+  require are_gathered(arrivals, frame.number, frame, arrived)
+  claim are_good_pieces(arrived, arrivals, frame)
+}
+
+// Whether these are the good packets' pieces, with zeros in place of the lost ones.
+spec fn are_placed(pieces: Pieces, is_lost: [Bool], arrivals: [List<u8>], frame: Frame) -> Bool {
+  pieces.count == frame.packet_count()
+    and pieces.size == frame.piece_size()
+    and is_lost.size == pieces.count
+    and every number in 0..pieces.count {
+      every at in 0..pieces.size {
+        pieces.byte(number, at)
+          == if is_lost[number] { 0 } else { good_byte(arrivals, frame, number, at) }
+      }
+    }
+}
+
+proof fn same_bytes_give_good_parity(
+  pieces: Pieces,
+  arrivals: [List<u8>],
+  frame: Frame,
+  group: Int,
+  at: Int,
+  end: Int,
+) {
+  require frame.group_count() > 0
+  require every number in 0..end {
+    if number % frame.group_count() == group {
+      pieces.byte(number, at) == good_byte(arrivals, frame, number, at)
+    }
+  }
+
+  claim pieces.parity(frame.group_count(), group, at, end)
+    == good_parity(arrivals, frame, group, at, end)
+
+  if end > 0 {
+    same_bytes_give_good_parity(pieces, arrivals, frame, group, at, end - 1)
+  }
+}
+
+proof fn placed_pieces_show_disputes(placed: Pieces, arrivals: [List<u8>], frame: Frame) {
+  require are_placed(placed, losses(arrivals, frame), arrivals, frame)
+  claim every number in 0..placed.count {
+    repair.is_disputed(placed, losses(arrivals, frame), frame.group_count(), number)
+      == group_disagrees(arrivals, frame, number)
+  }
+
+  prove every group in 0..frame.group_count() {
+    every at in 0..placed.size {
+      placed.parity(frame.group_count(), group, at, placed.count)
+        == good_parity(arrivals, frame, group, at, placed.count)
+    }
+  } by {
+    same_bytes_give_good_parity(placed, arrivals, frame, group, at, placed.count)
+  }
+}
+
+// Whether a good packet arrived with this number, and has the piece that was sent.
+spec fn Sending.delivered(self, arrivals: [List<u8>], number: Int) -> Bool {
+  opaque
+
+  losses(arrivals, @frame).get(number) == false and every at in 0..@frame.piece_size() {
+    good_byte(arrivals, @frame, number, at) == @pieces.byte(number, at)
+  }
+}
+
+spec fn Sending.delivered_rest(self, arrivals: [List<u8>], number: Int) -> Bool {
+  opaque
+
+  @frame.group_count() > 0 and every other in 0..@frame.packet_count() {
+    if other != number and other % @frame.group_count() == number % @frame.group_count() {
+      @delivered(arrivals, other)
+    }
+  }
+}
+
+// Whether each piece that arrived is the one that was sent, or else all the rest of its group are.
+spec fn Sending.led_to(self, frame: Frame, arrivals: [List<u8>]) -> Bool {
+  opaque
+
+  @is_right() and @frame == frame and every number, lost in losses(arrivals, frame) {
+    lost or @delivered(arrivals, number) or @delivered_rest(arrivals, number)
+  }
+}
+
+proof fn wrong_pieces_are_alone(
+  sending: Sending,
+  arrivals: [List<u8>],
+  frame: Frame,
+  arrived: Map<Int, [u8]>,
+) {
+  require sending.explains(arrivals, frame.number)
+    or sending.exposes_wrong_pieces(arrivals, frame.number)
+  require has_frame(arrivals, frame.number, frame),
+    are_gathered(arrivals, frame.number, frame, arrived)
+  claim sending.led_to(frame, arrivals)
+
+  gathered_pieces_are_good(arrivals, frame, arrived)
+  prove sending.frame == frame
+  prove every bytes in arrivals {
+    if kept(bytes, frame.number) is some(given) and sending.has(given) {
+      sending.delivered(arrivals, given.number)
+    }
+  }
+
+  prove every number, lost in losses(arrivals, frame) {
+    lost or sending.delivered(arrivals, number) or sending.has_rest_of_group(arrivals, number)
+  }
+
+  prove every number: Int {
+    if sending.has_rest_of_group(arrivals, number) { sending.delivered_rest(arrivals, number) }
+  }
+}
+
+// If the rest of its group is as sent, a lost piece is rebuilt rightly and a wrong one is disputed.
+proof fn lone_error_shows(
+  sending: Sending,
+  arrivals: [List<u8>],
+  placed: Pieces,
+  number: Int,
+  at: Int,
+) {
+  spec frame = sending.frame
+  spec group_count = frame.group_count()
+
+  require sending.is_right(), are_placed(placed, losses(arrivals, frame), arrivals, frame)
+  require 0 <= number < placed.count,
+    0 <= at < placed.size,
+    sending.delivered_rest(arrivals, number)
+
+  claim group_count > 0
+    and placed.byte(number, at) ^ placed.parity(group_count, number % group_count, at, placed.count)
+      == sending.pieces.byte(number, at)
+  claim losses(arrivals, frame)[number]
+    or placed.byte(number, at) == sending.pieces.byte(number, at)
+    or repair.is_disputed(placed, losses(arrivals, frame), group_count, number)
+
+  prove every other in 0..placed.count {
+    if sending.delivered(arrivals, other) {
+      not losses(arrivals, frame)[other]
+        and placed.byte(other, at) == sending.pieces.byte(other, at)
+    }
+  }
+
+  repair.lone_error_is_the_parity(placed, sending.pieces, group_count, number, at)
+}
+
+proof fn undoubted_pieces_are_as_sent(
+  sending: Sending,
+  arrivals: [List<u8>],
+  placed: Pieces,
+  repaired: Pieces,
+) {
+  spec frame = sending.frame
+  spec is_lost = losses(arrivals, frame)
+  spec is_doubted = doubts(arrivals, frame, still_missing(frame, is_lost))
+
+  require sending.led_to(frame, arrivals), are_placed(placed, is_lost, arrivals, frame)
+  require repair.are_rebuilt_from(repaired, placed, is_lost, frame.group_count())
+
+  claim repair.match_outside(repaired, sending.pieces, is_doubted)
+
+  placed_pieces_show_disputes(placed, arrivals, frame)
+  prove every number in 0..placed.count {
+    every at in 0..placed.size {
+      if not is_doubted[number] { repaired.byte(number, at) == sending.pieces.byte(number, at) }
+    }
+  } by {
+    if not sending.delivered(arrivals, number) {
+      lone_error_shows(sending, arrivals, placed, number, at)
+    }
+  }
+}
+
+// So packets from one sending have only their missing pieces' slots listed.
+internal proof fn one_sending_never_disagrees(sending: Sending, arrivals: [List<u8>]) {
+  spec frame = sending.frame
+
+  require sending.explains(arrivals, frame.number)
+
+  claim every number in 0..frame.packet_count() { not group_disagrees(arrivals, frame, number) }
+
+  if frame.group_count() == 0 { return }
+  prove every number, lost in losses(arrivals, frame) {
+    every at in 0..frame.piece_size() {
+      lost or good_byte(arrivals, frame, number, at) == sending.pieces.byte(number, at)
+    }
+  }
+
+  prove every group in 0..frame.group_count() {
+    every at in 0..frame.piece_size() {
+      if every other, lost in losses(arrivals, frame) {
+        not lost or other % frame.group_count() != group
+      } {
+        good_parity(arrivals, frame, group, at, frame.packet_count()) == 0
+      }
+    }
+  } by {
+    same_bytes_give_good_parity(sending.pieces, arrivals, frame, group, at, frame.packet_count())
   }
 }
 

@@ -134,3 +134,28 @@ proof fn lone_loss_is_the_parity(pieces: Pieces, is_lost: [Bool], group_count: I
     parity_follows_one_piece(pieces, sent, group_count, index, at, pieces.count)
   }
 }
+
+// If the rest of a group is as sent, its exclusive-or is just the bits that are wrong in this
+// piece.
+pub proof fn lone_error_is_the_parity(
+  pieces: Pieces,
+  sent: Pieces,
+  group_count: Int,
+  index: Int,
+  at: Int,
+) {
+  require group_count > 0,
+    are_balanced(sent, group_count),
+    0 <= index < sent.count,
+    0 <= at < sent.size
+  require every other in 0..sent.count {
+    if other != index and other % group_count == index % group_count {
+      pieces.byte(other, at) == sent.byte(other, at)
+    }
+  }
+
+  claim pieces.byte(index, at) ^ pieces.parity(group_count, index % group_count, at, sent.count)
+    == sent.byte(index, at)
+
+  parity_follows_one_piece(pieces, sent, group_count, index, at, sent.count)
+}
