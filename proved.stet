@@ -214,3 +214,9 @@ pub proof fn burst_loses_one_per_group(
 
   claim loses_one_per_group(packets, arrivals, group_count)
 }
+
+// Sorting gives each frame all of its good and scratched packets, so none needs any other arrival.
+pub proof fn sorting_keeps_a_frames_packets(bytes: List<u8>, frame: Frame, number: Int) {
+  require erec.kept(bytes, frame.number) is not none or frame.is_scratched(number, bytes)
+  claim erec.frame_number_of(bytes) == frame.number
+}

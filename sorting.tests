@@ -1,0 +1,49 @@
+// Sorting arrivals by their frame number.
+import random
+import ./erec { ReceiveError, Received, frame_number_of, receive }
+import ./link { Count, Shape }
+import ./salvage { flipped }
+
+type Answer = received(Received) | failed(ReceiveError)
+
+fn answer(arrivals: [List<u8>], frame_number: Int, max_slots: Int, is_on: Bool) -> Answer {
+  received = receive(arrivals, frame_number, max_slots, 1_000, salvage: is_on) catch error {
+    return :failed(error)
+  }
+
+  :received(received)
+}
+
+// Frames 0 to 2 have the same sizes, so a scratch can move a packet from one to another. A few
+// packets come from a second sending with one of their numbers, or from frame 3.
+fn damaged_recording(shape: Shape, edit rng: random.Rng) -> List<List<u8>> {
+  var arrivals = List<List<u8>>()
+  for (frame, good_percent) in [(0, 90), (1, 50), (2, rng.below(100)), (rng.below(4), 10)] {
+    for packet in Shape { ..shape, frame: u16(frame) }.packets_of(shape.random_slots(edit rng)) {
+      if rng.below(100) < good_percent { arrivals.push(packet) }
+      arrivals.push(match rng.below(4) {
+        0 => flipped(packet, [14 + rng.below(2)])
+        1 => copy packet[..rng.below(packet.size)]
+        else => flipped(packet, [rng.below(8 * packet.size)])
+      })
+    }
+  }
+
+  rng.shuffle(edit arrivals)
+  arrivals
+}
+
+test "each frame gets the same answer from its own share as from all the arrivals" (
+  shape: Shape,
+  max_slots: Count,
+  seed: Int,
+) {
+  var rng = random.new(seed)
+  arrivals = damaged_recording(shape, edit rng)
+  for frame in 0..5 {
+    share = arrivals.filter(bytes => frame_number_of(bytes) == frame)
+    for (limit, is_on) in [(shape.count, false), (shape.count, true), (max_slots, true)] {
+      expect answer(share, frame, limit, is_on) == answer(arrivals, frame, limit, is_on)
+    }
+  }
+}
