@@ -18,6 +18,7 @@ None.
 12. Turning salvage on never changes whether receiving fails, or with which failure.
 13. With repair on, if a good packet arrives for every number of a group and just one holds a wrong piece, every slot that it makes wrong is listed.
 14. If every good packet of a frame came from one sending, no group disagrees. Rules 8 and 9 are about such arrivals.
+15. If I sort arrivals by their frame number with salvage on, keeping their order, each frame gets exactly the same answer from its own share as from all the arrivals.
 
 ## Other rules
 - No items make no slots, and items that are all empty make slots of size 0.

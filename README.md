@@ -101,7 +101,7 @@ It prints `2 lost, 2 rebuilt: a heron ate my sandwich` and `3 lost, 1 rebuilt: ?
 | `send(slots, frame_number, packet_size, group_size)` | Returns the packets in order, each of exactly `packet_size` bytes. There's one repair packet for each `group_size` data packets, or none if that's 0. |
 | `receive(arrivals, frame_number, max_slots, max_bytes, salvage = false)` | Returns a `Received` from byte strings in any order. It ignores other frames' packets, exact repeats, and bad packets that it doesn't salvage. `max_bytes` limits the slots' bytes, and not the packets'. |
 | `Received` | Has `slots` and `damaged`, for `decode`, and how many data pieces were `rebuilt`, were `salvaged` and are still `missing`. |
-| `frame_number_of(bytes)` | Returns one packet's frame number, to sort arrivals by, or none if it's bad. |
+| `frame_number_of(bytes, salvage = false)` | Returns one packet's frame number, to sort arrivals by, or none if it's bad. With salvage on, the answer is what it would be if the checksum were right. |
 
 A frame number is from 0 to 65,535, a packet size from 17 to 65,535, and a group size from 0 to 255. A slot count, a slot size or a packet number is at most 16,777,215. Otherwise `send` fails with a `SendError` that says which, such as `:packet_size(16)`.
 
@@ -139,7 +139,16 @@ A packet is *scratched* if its checksum is wrong, but it has the size and the fi
 
 **A scratch in a packet's header can put its whole piece in the wrong place or frame,** since salvage believes the packet number and the frame number that it shows. Its slots are listed there.
 
-`frame_number_of` returns none for a scratched packet. So if you sort arrivals by it, pass those that have no frame number to `receive` as well.
+**To salvage several frames, sort the arrivals with salvage on too.** Keep their order, and drop those that have no frame number, whose size or packet number is out of range:
+
+```stet
+var shares = Map<Int, List<List<u8>>>()
+for bytes in take arrivals {
+  frame_number = erec.frame_number_of(bytes, salvage: true) else continue
+  shares.get_or_insert(frame_number, []).push(bytes)
+}
+```
+Each frame gets exactly the same answer from its own share as from all the arrivals, and the time grows in step with the frames: 2,000 frames of 1,245 packets took about a second. A scratch can make a share for a frame that was never sent, and receiving that fails with `:no_packets`.
 
 In one trial with one bit in 10,000 flipped, 188-byte packets and groups of 10, salvage cut the wrong items among 32,400 from about 8,700 to about 1,100.
 
@@ -195,6 +204,7 @@ An answer is right if it stops at the end of the item that was sent, whatever fo
 **Packets, whatever bytes arrive, with salvage on or off**
 - `send` fails just when a setting or a number is out of range, and says which. Otherwise its packets are as "The packet format" says.
 - A packet is good just if it follows that format, and changing any one byte of a good packet makes it bad.
+- With salvage on, `frame_number_of` answers as if a packet's checksum were right. So sorting by it gives each frame all of its good and scratched packets.
 - `receive` fails just as its table says, so salvage changes no failure.
 - Otherwise it counts the rebuilt, the salvaged and the missing pieces rightly. It lists exactly the slots with a bit in a piece that the good packets neither hold nor rebuild, or whose group disagrees, ascending, once each.
 - `receive` never returns more than your limits. Nothing makes it, `send` or `frame_number_of` crash or hang, unless memory runs out.
@@ -224,6 +234,7 @@ That leaves out forgery, damage that passes the checksum, and old packets with t
 - A piece that's still missing comes back as zeros, and a `SendError` holds the number that was wrong.
 - A salvaged piece has the bits of the first scratched packet with its number, and a piece that's rebuilt after salvage is the exclusive-or of the rest of its group. These are compared with a plain model (salvage.tests).
 - The pieces of a group that disagrees come back as they arrived (disagreement.tests).
+- A frame gets exactly the same answer from its own share as from all the arrivals (sorting.tests), and sorting and salvaging 2,000 frames doesn't stall (test/long_recording.stet).
 - Salvage is off unless you ask for it.
 - What `receive` returns decodes to the right items. The proofs show that it's what `decode`'s claims ask for, but none makes both calls.
 - Sending and receiving don't stall on the most slots, the largest slot or the most packets, nor does salvage or a group that disagrees on a million slots or the most packets, and a header that claims 35 terabytes is refused at once (test/large_packets.stet).

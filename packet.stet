@@ -123,7 +123,7 @@ pub fn Packet.parse(bytes: [u8]) -> Packet? {
   claim never panics
   claim terminates
 
-  packet = try read_fields(bytes)
+  packet = try Packet.parse_unchecked(bytes)
   if passes_checksum(bytes) { packet } else { none }
 }
 
@@ -142,12 +142,12 @@ pub fn Packet.parse_scratched(bytes: [u8], frame: Frame) -> Packet? {
   claim never panics
   claim terminates
 
-  packet = try read_fields(bytes)
+  packet = try Packet.parse_unchecked(bytes)
   if packet.frame == frame and not passes_checksum(bytes) { packet } else { none }
 }
 
 // Ignores the checksum. Returns none if the size or the packet number is out of range.
-fn read_fields(bytes: [u8]) -> Packet? {
+pub fn Packet.parse_unchecked(bytes: [u8]) -> Packet? {
   packet_size = try PacketSize.of(bytes.size)
   frame = Frame {
     number: bytes.load_be16(0),

@@ -1,6 +1,7 @@
 // The rules that take several calls to state. This file is only here for its proofs.
 part proofs/link
 
+import crc
 import ./bit_string
 import ./erec { Bits, Item, ReadError, Reader, ReceiveError, Received, Sending, Slots }
 import ./packet { Frame }
@@ -215,8 +216,18 @@ pub proof fn burst_loses_one_per_group(
   claim loses_one_per_group(packets, arrivals, group_count)
 }
 
+// With salvage on, a packet has the frame number that it would have if its checksum were right.
+pub proof fn salvage_ignores_just_the_checksum(bytes: [u8], mended: [u8]) {
+  spec end = bytes.size - 4
+
+  require end >= 0, mended.size == bytes.size, mended[..end] == bytes[..end]
+  require mended.be32(end) == crc.crc32_of(0, mended[..end])
+
+  claim erec.frame_number_of(bytes, salvage: true) == erec.frame_number_of(mended)
+}
+
 // Sorting gives each frame all of its good and scratched packets, so none needs any other arrival.
 pub proof fn sorting_keeps_a_frames_packets(bytes: List<u8>, frame: Frame, number: Int) {
   require erec.kept(bytes, frame.number) is not none or frame.is_scratched(number, bytes)
-  claim erec.frame_number_of(bytes) == frame.number
+  claim erec.frame_number_of(bytes, salvage: true) == frame.number
 }

@@ -22,13 +22,21 @@ ReceiveError is Shown {
   }
 }
 
-// Returns a packet's frame number, to sort arrivals by, or none if the packet is bad.
-pub fn frame_number_of(bytes: [u8]) -> Int? {
-  claim if Packet.parse(bytes) is some(good) { result == good.frame.number } else { result is none }
+// Returns a packet's frame number, to sort arrivals by, or none if the packet is bad. With
+// `salvage`, the answer is what it would be if the checksum were right, so scratched packets are
+// sorted too.
+pub fn frame_number_of(bytes: [u8], salvage: Bool = false) -> Int? {
+  claim if Packet.parse(bytes) is some(good) {
+    result == good.frame.number
+  } else {
+    salvage or result is none
+  }
+
   claim never panics
   claim terminates
 
-  Packet.parse(bytes)?.frame.number
+  parsed = if salvage { Packet.parse_unchecked(bytes) } else { Packet.parse(bytes) }
+  parsed?.frame.number
 }
 
 // Returns a frame's slots from whatever arrived, in any order. Bad packets, other frames' packets

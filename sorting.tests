@@ -1,8 +1,42 @@
 // Sorting arrivals by their frame number.
 import random
 import ./erec { ReceiveError, Received, frame_number_of, receive }
-import ./link { Count, Shape }
+import ./link { Count, Shape, five_packets }
 import ./salvage { flipped }
+
+test "a packet whose checksum is wrong has a frame number only with salvage on" {
+  packet = five_packets()[2]
+  (bytes, number) = each(
+    (flipped(packet, [114]), 7),
+    (flipped(packet, [191]), 7),
+    (flipped(packet, [15]), 6),
+    (List.filled(17, u8(0)), 0),
+    (List.filled(65_535, u8(0)), 0),
+  )
+  expect frame_number_of(bytes, salvage: true) == number
+  expect frame_number_of(bytes, salvage: false) is none and frame_number_of(bytes) is none
+}
+
+test "a good packet has the same frame number with salvage on or off" {
+  expect frame_number_of(five_packets()[2], salvage: each(false, true)) == 7
+}
+
+test "a size or a packet number that's out of range gives no frame number, even with salvage on" {
+  packet = five_packets()[2]
+  bytes = each(
+    flipped(packet, [93, 94, 95]),
+    copy packet[..16],
+    copy packet[..0],
+    packet + List.filled(65_536 - 24, u8(0)),
+    List.filled(65_536, u8(0)),
+  )
+  expect frame_number_of(bytes, salvage: each(false, true)) is none
+}
+
+test "frame_number_of can be passed as a function of just the bytes" {
+  arrivals = [five_packets()[0], flipped(five_packets()[1], [191])]
+  expect arrivals.filter_map(frame_number_of) == [7]
+}
 
 type Answer = received(Received) | failed(ReceiveError)
 
@@ -41,7 +75,7 @@ test "each frame gets the same answer from its own share as from all the arrival
   var rng = random.new(seed)
   arrivals = damaged_recording(shape, edit rng)
   for frame in 0..5 {
-    share = arrivals.filter(bytes => frame_number_of(bytes) == frame)
+    share = arrivals.filter(bytes => frame_number_of(bytes, salvage: true) == frame)
     for (limit, is_on) in [(shape.count, false), (shape.count, true), (max_slots, true)] {
       expect answer(share, frame, limit, is_on) == answer(arrivals, frame, limit, is_on)
     }

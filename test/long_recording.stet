@@ -29,20 +29,16 @@ fn record(frame_count: Size) -> List<List<u8>> {
 fn try_recording(frame_count: Size) {
   arrivals = record(frame_count)
   started = Clock.monotonic()
-  var shares = Map<Int, List<List<u8>>>(), unnumbered = List<List<u8>>()
+  var shares = Map<Int, List<List<u8>>>()
   for bytes in take arrivals {
-    if erec.frame_number_of(bytes) is some(frame_number) {
-      shares.get_or_insert(frame_number, []).push(bytes)
-    } else {
-      unnumbered.push(bytes)
-    }
+    frame_number = erec.frame_number_of(bytes, salvage: true) else continue
+    shares.get_or_insert(frame_number, []).push(bytes)
   }
 
   for frame_number in 0..frame_count {
     share = shares.get(frame_number) else fail Mismatch { frame_number }
-    unnumbered.extend(share)
-    received = erec.receive(unnumbered, frame_number, slot_count, byte_count, salvage: true)
-    unnumbered.truncate(unnumbered.size - share.size)
+    if share.size != 1_245 { fail Mismatch { frame_number } }
+    received = erec.receive(share, frame_number, slot_count, byte_count, salvage: true)
     if received.damaged.size != 3_227
         or received is not Received { salvaged: 110, rebuilt: 51, missing: 0, .. } {
       fail Mismatch { frame_number }
