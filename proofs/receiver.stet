@@ -132,16 +132,11 @@ proof fn wrong_pieces_are_alone(
     are_gathered(arrivals, frame.number, frame, arrived)
   claim sending.led_to(frame, arrivals)
 
-  gathered_pieces_are_good(arrivals, frame, arrived)
   prove sending.frame == frame
   prove every bytes in arrivals {
     if kept(bytes, frame.number) is some(given) and sending.has(given) {
       sending.delivered(arrivals, given.number)
     }
-  }
-
-  prove every number, lost in losses(arrivals, frame) {
-    lost or sending.delivered(arrivals, number) or sending.has_rest_of_group(arrivals, number)
   }
 
   prove every number: Int {
@@ -218,11 +213,6 @@ internal proof fn one_sending_never_disagrees(sending: Sending, arrivals: [List<
   claim every number in 0..frame.packet_count() { not group_disagrees(arrivals, frame, number) }
 
   if frame.group_count() == 0 { return }
-  prove every number, lost in losses(arrivals, frame) {
-    every at in 0..frame.piece_size() {
-      lost or good_byte(arrivals, frame, number, at) == sending.pieces.byte(number, at)
-    }
-  }
 
   prove every group in 0..frame.group_count() {
     every at in 0..frame.piece_size() {
