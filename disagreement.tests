@@ -1,17 +1,15 @@
 // Receiving good packets that hold wrong pieces.
 import random
-import ./erec { Received, Slots, Suspect, receive, send }
-import ./link { Shape, decode_words, five_packets, five_slots, whole, write_word }
-import ./packet_model { Outcome, hex, with_checksum }
-import ./salvage { flipped, good, scratched, slots_of }
-
-// A packet that's left over from an older frame with the same number and sizes.
-fn old_packet(number: Int) -> List<u8> {
-  slots = erec.encode(["a", "tiger", "bit", "my", "trousers"].map(word => write_word(word)))
-  send(slots, 7, 24, 2)[number]
+import ./erec { Received, Slots, Suspect, receive }
+import ./packet_helpers {
+  Shape, decode_words, expect_unlisted_as_sent, first_piece_bit, five_packets, five_slots,
+  five_slots_from, flipped, forged, good, old_packet, outcome_of, scratched, whole, write_word,
 }
+import ./packet_model { hex }
 
-fn with_old_piece() -> Slots { slots_of("161da58daad0cae4c8d89a5d2e136bcbb70873616e64") }
+fn with_old_piece() -> Slots {
+  five_slots_from("161da58daad0cae4c8d89a5d2e136bcbb70873616e64")
+}
 
 test "an old data packet has its group's slots listed, even if another group is rebuilt" {
   (others, rebuilt) = each((good([0, 2, 3, 4]), 0), (good([2, 3, 4]), 1))
@@ -28,7 +26,7 @@ test "a burst that passes the checksum has its group's slots listed" {
   var arrivals = five_packets()
   for at, byte in hex("61d8f4ee") { arrivals[1][18 + at] ^= byte }
   received = receive(arrivals, 7, 5, 22, salvage: each(false, true))
-  slots = slots_of("161da58daad0cae4dcd85d194e930a10b70873616e64")
+  slots = five_slots_from("161da58daad0cae4dcd85d194e930a10b70873616e64")
   expect received == Received { slots, damaged: [1, 2, 3], rebuilt: 0, missing: 0 }
 
   fourth = decode_words(received)[3]
@@ -53,14 +51,9 @@ test "a group that lacks a good packet isn't checked" {
 }
 
 test "a group that disagrees changes no failure" {
-  is_on = each(false, true)
-  expect receive(five_packets() + [old_packet(1)], 7, 5, 22, salvage: is_on) fails :conflict
-  expect receive(good([0, 2, 3, 4]) + [old_packet(1)], 7, 4, 22, salvage: is_on) fails :too_large
-}
-
-// Flips these bits of a packet's piece, and makes its checksum right.
-fn forged(packet: [u8], bits: [Int]) -> List<u8> {
-  with_checksum(flipped(packet[..packet.size - 4], bits.map(bit => 96 + bit)))
+  salvage = each(false, true)
+  expect receive(five_packets() + [old_packet(1)], 7, 5, 22, salvage) fails :conflict
+  expect receive(good([0, 2, 3, 4]) + [old_packet(1)], 7, 4, 22, salvage) fails :too_large
 }
 
 test "if each group has one packet wrong, one lost or neither, the unlisted slots are as sent" (
@@ -76,24 +69,18 @@ test "if each group has one packet wrong, one lost or neither, the unlisted slot
     number = group + group_count * rng.below((arrivals.size - group).ceil_div(group_count))
     match rng.below(4) {
       0 => arrivals[number] = older[number]
-      1 => arrivals[number] = forged(arrivals[number], [rng.below(8 * shape.piece_size)])
+      1 => arrivals[number] =
+        forged(arrivals[number], [first_piece_bit + rng.below(8 * shape.piece_size)])
       2 => arrivals[number] = flipped(arrivals[number], [rng.below(8 * arrivals[number].size)])
       else => {}
     }
   }
 
   rng.shuffle(edit arrivals)
-  for is_on in [false, true] {
-    received = receive(arrivals, shape.frame, sent.count, sent.to_bytes().size, salvage: is_on)
-    for slot in 0..sent.count {
-      expect received.damaged.has(slot) or received.slots.slot(slot) == sent.slot(slot)
-    }
+  for salvage in [false, true] {
+    received = receive(arrivals, shape.frame, sent.count, sent.to_bytes().size, salvage)
+    expect_unlisted_as_sent(received, sent)
   }
-}
-
-fn outcome_of(received: Received) -> Outcome {
-  Received { slots, damaged, rebuilt, missing, salvaged } = received
-  Outcome { bytes: slots.to_bytes(), damaged, rebuilt, missing, salvaged }
 }
 
 // Forgeries all flip the same bit, so two in one group cancel out.
@@ -104,12 +91,12 @@ test "every mix of a small frame's right, forged, scratched and lost packets is 
   packets = shape.packets_of(shape.random_slots(edit rng))
   for choice in 0..4.pow(packets.size) {
     var passing = List<List<u8>>(), failing = List<List<u8>>()
-    bit = rng.below(16)
+    bit = first_piece_bit + rng.below(16)
     for number, packet in packets {
       match choice / 4.pow(number) % 4 {
         0 => passing.push(packet)
         1 => passing.push(forged(packet, [bit]))
-        2 => failing.push(flipped(packet, [96 + rng.below(16)]))
+        2 => failing.push(flipped(packet, [first_piece_bit + rng.below(16)]))
         else => {}
       }
     }

@@ -1,22 +1,11 @@
 // Sending and receiving.
 import random
-import ./erec { Bits, Item, Received, SendError, Slots, Suspect, receive, send }
-import ./packet_model { Header, Outcome, hex, make_packet }
-
-pub fn write_word(word: Str) -> Bits {
-  var bits = Bits.new()
-  bits.put(word.size, 4)
-  for letter in word.bytes { bits.put(letter, 8) }
-  bits
+import ./erec { Item, Received, SendError, Slots, Suspect, receive, send }
+import ./packet_helpers {
+  Count, Shape, decode_words, expect_unlisted_as_sent, five_packets, five_slots, five_slots_from,
+  five_words, good, outcome_of, random_bytes, scratched, whole, write_word,
 }
-
-pub fn five_words() -> List<Bits> {
-  ["a", "heron", "ate", "my", "sandwich"].map(word => write_word(word))
-}
-
-pub fn five_slots() -> Slots { erec.encode(five_words()) }
-
-pub fn five_packets() -> List<List<u8>> { send(five_slots(), 7, 24, 2) }
+import ./packet_model { Header, hex, make_packet }
 
 fn zero_slots(count: Size, slot_size: Size) -> Slots {
   Slots.of_bytes(List.filled((count * slot_size).ceil_div(8), u8(0)), count, slot_size)
@@ -72,35 +61,6 @@ test "sending names the first of several faults" {
   expect send(slots, 7, 24, -1) fails :group_size(-1)
 }
 
-pub type Count = Int where 0 <= it <= 20
-pub type SlotSize = Int where 0 <= it <= 70
-pub type PieceSize = Int where 1 <= it <= 20
-pub type GroupSize = Int where 0 <= it <= 6
-
-pub data Shape {
-  frame: u16,
-  count: Count,
-  slot_size: SlotSize,
-  piece_size: PieceSize,
-  group_size: GroupSize,
-}
-
-pub fn Shape.header(self) -> Header {
-  Header { frame: @frame, count: @count, slot_size: @slot_size, group_size: @group_size }
-}
-
-fn random_bytes(edit rng: random.Rng, size: Size) -> List<u8> {
-  List.filled_by(size, _ => u8(rng.below(256)))
-}
-
-pub fn Shape.random_slots(self, edit rng: random.Rng) -> Slots {
-  Slots.of_bytes(random_bytes(edit rng, (@count * @slot_size).ceil_div(8)), @count, @slot_size)
-}
-
-pub fn Shape.packets_of(self, slots: Slots) -> List<List<u8>> {
-  send(slots, @frame, @piece_size + 16, @group_size)
-}
-
 test "any slots are sent as the model says" (shape: Shape, seed: Int) {
   var rng = random.new(seed)
   slots = shape.random_slots(edit rng)
@@ -108,22 +68,7 @@ test "any slots are sent as the model says" (shape: Shape, seed: Int) {
     == packet_model.plain_send(shape.header(), slots.to_bytes(), shape.piece_size)
 }
 
-fn receive_five(numbers: [Int]) -> Received {
-  packets = five_packets()
-  receive(numbers.map(number => packets[number]), 7, 5, 22)
-}
-
-pub fn whole(slots: Slots, rebuilt: Size) -> Received {
-  Received { slots, damaged: [], rebuilt, missing: 0 }
-}
-
-pub fn decode_words(received: Received) -> List<Item> {
-  erec.decode(
-    received.slots,
-    received.damaged,
-    (_, edit reader) => reader.skip(8 * reader.unsigned(4)),
-  )
-}
+fn receive_five(numbers: [Int]) -> Received { receive(good(numbers), 7, 5, 22) }
 
 test "the data packets alone give the slots" {
   received = receive_five([0, 1, 2])
@@ -133,7 +78,7 @@ test "the data packets alone give the slots" {
 
 test "a missing piece is zeros, and its slots are listed" {
   received = receive_five([0, 1, 3])
-  slots = Slots.of_bytes(hex("161da58daad0cae4dcd85d194e936bc8000000000000"), 5, 35)
+  slots = five_slots_from("161da58daad0cae4dcd85d194e936bc8000000000000")
   expect received == Received { slots, damaged: [3, 4], rebuilt: 0, missing: 1 }
 
   items = decode_words(received)
@@ -199,7 +144,7 @@ test "a piece is rebuilt in each group that lacks one" {
 
 test "one repair packet is enough to receive a frame" {
   received = receive_five([3])
-  slots = Slots.of_bytes(hex("0000000000000000dcd85d194e936bc8000000000000"), 5, 35)
+  slots = five_slots_from("0000000000000000dcd85d194e936bc8000000000000")
   expect received == Received { slots, damaged: [0, 1, 3, 4], rebuilt: 1, missing: 2 }
   expect decode_words(received).filter(item => item is :intact(_)) == [:intact(write_word("ate"))]
 }
@@ -207,21 +152,15 @@ test "one repair packet is enough to receive a frame" {
 test "a packet with any one bit flipped is ignored and rebuilt" {
   for bit in 0..192 {
     var arrivals = five_packets() + [[], send(five_slots(), 8, 24, 2)[1]]
-    arrivals[1][bit / 8] ^= u8(0x80) >> (bit % 8)
+    arrivals[1] = scratched(1, bit)
     expect receive(arrivals, 7, 5, 22) == whole(five_slots(), 1)
   }
 }
 
-fn expect_as_model(shape: Shape, sent: Slots, numbers: [Int], received: Received) {
-  Received { slots, damaged, rebuilt, missing, salvaged } = received
-  expect Outcome { bytes: slots.to_bytes(), damaged, rebuilt, missing, salvaged }
+fn expect_repair_as_model(shape: Shape, sent: Slots, numbers: [Int], received: Received) {
+  expect outcome_of(received)
     == packet_model.outcome(shape.header(), sent.to_bytes(), shape.piece_size, numbers)
-
-  // This is what a user relies on, with no use of the model.
-  expect slots.count == sent.count and slots.slot_size == sent.slot_size
-  for slot in 0..sent.count {
-    expect damaged.has(slot) or slots.slot(slot) == sent.slot(slot)
-  }
+  expect_unlisted_as_sent(received, sent)
 }
 
 test "whatever is lost, repeated, reordered or corrupted, the unlisted slots are as sent" (
@@ -244,7 +183,7 @@ test "whatever is lost, repeated, reordered or corrupted, the unlisted slots are
   if numbers.is_empty() {
     expect receive(arrivals, shape.frame, sent.count, sent.to_bytes().size) fails :no_packets
   } else {
-    expect_as_model(
+    expect_repair_as_model(
       shape,
       sent,
       numbers,
@@ -262,7 +201,7 @@ test "every choice of a small frame's packets is received as the model says" {
   for choice in 1..(1 << packets.size) {
     numbers =
       List.filled_by(packets.size, number => number).filter(number => (choice >> number) & 1 == 1)
-    expect_as_model(
+    expect_repair_as_model(
       shape,
       sent,
       numbers,

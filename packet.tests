@@ -1,4 +1,5 @@
 import ./erec { frame_number_of }
+import ./packet_helpers { flipped }
 import ./packet_model { hex, with_checksum }
 
 test "each field has its place, with its highest byte first" {
@@ -22,11 +23,7 @@ test "a packet with a flipped bit, or one that's cut short, has no frame number"
   good = hex("0007 000005 000023 02 000001 dcd85d194e936bc8 491071d5")
   expect frame_number_of(good) == 7
   for size in 0..good.size { expect frame_number_of(good[..size]) is none }
-  for bit in 0..192 {
-    var flipped = copy good
-    flipped[bit / 8] ^= u8(0x80) >> (bit % 8)
-    expect frame_number_of(flipped) is none
-  }
+  for bit in 0..192 { expect frame_number_of(flipped(good, [bit])) is none }
 }
 
 test "a packet whose size is out of range is bad, even with the right checksum" {
@@ -47,15 +44,14 @@ test "a packet is scratched if just its piece, its checksum or a number in range
   good = hex("0007 000005 000023 02 000001 dcd85d194e936bc8 491071d5")
   expect Packet.parse_scratched(good, frame) is none
   for bit in 0..192 {
-    var flipped = copy good
-    flipped[bit / 8] ^= u8(0x80) >> (bit % 8)
+    bytes = flipped(good, [bit])
 
     // Bits 94 and 95 make its number 3 and 0, and bits 72 to 93 make it 5 or more.
     if bit < 94 {
-      expect Packet.parse_scratched(flipped, frame) is none
+      expect Packet.parse_scratched(bytes, frame) is none
     } else {
-      expect Packet.parse_scratched(flipped, frame)
-        == Packet { frame, number: flipped[11], piece: flipped[12..20] }
+      expect Packet.parse_scratched(bytes, frame)
+        == Packet { frame, number: bytes[11], piece: bytes[12..20] }
     }
   }
 }

@@ -1,29 +1,20 @@
 // Receiving with salvage on.
 import random
 import ./erec { Item, Received, Slots, Suspect, receive, send }
-import ./link { Shape, decode_words, five_packets, five_slots, five_words, whole, write_word }
-import ./packet_model { Outcome, hex }
-
-pub fn flipped(packet: [u8], bits: [Int]) -> List<u8> {
-  var bytes = copy packet
-  for bit in bits { bytes[bit / 8] ^= u8(0x80) >> (bit % 8) }
-  bytes
+import ./packet_helpers {
+  Shape, decode_words, expect_unlisted_as_sent, first_piece_bit, five_packets, five_slots,
+  five_slots_from, five_words, flipped, good, outcome_of, scratched, whole, write_word,
 }
-
-pub fn good(numbers: [Int]) -> List<List<u8>> { numbers.map(number => five_packets()[number]) }
-
-pub fn scratched(number: Int, bit: Int) -> List<u8> { flipped(five_packets()[number], [bit]) }
+import ./packet_model
 
 fn salvage_five(arrivals: [List<u8>]) -> Received { receive(arrivals, 7, 5, 22, salvage: true) }
-
-pub fn slots_of(digits: Str) -> Slots { Slots.of_bytes(hex(digits), 5, 35) }
 
 fn last_piece_salvaged(slots: Slots) -> Received {
   Received { slots, damaged: [3, 4], rebuilt: 0, missing: 0, salvaged: 1 }
 }
 
 fn last_piece_missing() -> Received {
-  slots = slots_of("161da58daad0cae4dcd85d194e936bc8000000000000")
+  slots = five_slots_from("161da58daad0cae4dcd85d194e936bc8000000000000")
   Received { slots, damaged: [3, 4], rebuilt: 0, missing: 1, salvaged: 0 }
 }
 
@@ -48,7 +39,7 @@ test "a salvaged piece keeps its wrong bit" {
   var arrivals = send(five_slots(), 7, 24, 0)
   arrivals[1] = flipped(arrivals[1], [108])
   received = salvage_five(arrivals)
-  slots = slots_of("161da58daad0cae4dcd05d194e936bc8b70873616e64")
+  slots = five_slots_from("161da58daad0cae4dcd05d194e936bc8b70873616e64")
   expect received == Received { slots, damaged: [1, 2, 3], rebuilt: 0, missing: 0, salvaged: 1 }
 
   items = decode_words(received)
@@ -75,7 +66,8 @@ test "a packet with another header, another size or too high a number isn't salv
 test "the first scratched copy is taken, unless there's a good one" {
   copies = [scratched(2, 114), scratched(2, 191)]
   received = salvage_five(good([0, 1, 3]) + copies)
-  expect received == last_piece_salvaged(slots_of("161da58daad0cae4dcd85d194e936bc8b70853616e64"))
+  expect received
+    == last_piece_salvaged(five_slots_from("161da58daad0cae4dcd85d194e936bc8b70853616e64"))
   expect decode_words(received)[4].bits() == write_word("Sandwich")
 
   expect salvage_five(good([0, 1, 3]) + copies.reversed()) == last_piece_salvaged(five_slots())
@@ -83,26 +75,28 @@ test "the first scratched copy is taken, unless there's a good one" {
 }
 
 test "scratched packets may come before the first good one" {
-  slots = slots_of("161da58daad0cae40000000000000000b70853616e64")
+  slots = five_slots_from("161da58daad0cae40000000000000000b70853616e64")
   expect salvage_five([scratched(0, 191), scratched(2, 114)] + good([4]))
     == Received { slots, damaged: [0, 1, 2, 3, 4], rebuilt: 0, missing: 1, salvaged: 2 }
 }
 
 test "a packet whose number was hit is taken for the number that it shows" {
-  slots = slots_of("161da58daad0cae4dcd85d194e936bc8161da58daad0")
+  slots = five_slots_from("161da58daad0cae4dcd85d194e936bc8161da58daad0")
   expect salvage_five(good([0, 1, 3]) + [scratched(0, 94)]) == last_piece_salvaged(slots)
 }
 
 test "a piece that's rebuilt from a salvaged one inherits its wrong bit, and is listed" {
   // Packet 0 is lost, and its group's other data packet is scratched.
-  slots = slots_of("161d858daad0cae4dcd85d194e936bc8b70853616e64")
+  slots = five_slots_from("161d858daad0cae4dcd85d194e936bc8b70853616e64")
   expect salvage_five(good([1, 3, 4]) + [scratched(2, 114)])
     == Received { slots, damaged: [0, 1, 3, 4], rebuilt: 1, missing: 0, salvaged: 1 }
 }
 
 test "a scratched repair packet rebuilds a piece, which is listed though none is salvaged" {
-  (bit, slots) =
-    each((191, five_slots()), (114, slots_of("161da58daad0cae4dcd85d194e936bc8b70853616e64")))
+  (bit, slots) = each(
+    (191, five_slots()),
+    (114, five_slots_from("161da58daad0cae4dcd85d194e936bc8b70853616e64")),
+  )
   expect salvage_five(good([0, 1, 3]) + [scratched(4, bit)])
     == Received { slots, damaged: [3, 4], rebuilt: 1, missing: 0, salvaged: 0 }
 }
@@ -129,22 +123,17 @@ test "salvage changes no failure" {
 }
 
 // At least one arrival has to be good.
-fn expect_as_model(shape: Shape, sent: Slots, arrivals: [List<u8>]) {
+fn expect_salvage_as_model(shape: Shape, sent: Slots, arrivals: [List<u8>]) {
   max_bytes = sent.to_bytes().size
-  Received { slots, damaged, rebuilt, missing, salvaged } =
-    receive(arrivals, shape.frame, sent.count, max_bytes, salvage: true)
-  expect Outcome { bytes: slots.to_bytes(), damaged, rebuilt, missing, salvaged }
+  received = receive(arrivals, shape.frame, sent.count, max_bytes, salvage: true)
+  expect outcome_of(received)
     == packet_model.salvaged_outcome(shape.header(), shape.piece_size, arrivals)
-
-  // These are what a user relies on, with no use of the model.
-  for slot in 0..sent.count {
-    expect damaged.has(slot) or slots.slot(slot) == sent.slot(slot)
-  }
+  expect_unlisted_as_sent(received, sent)
 
   plain = receive(arrivals, shape.frame, sent.count, max_bytes)
   checked = arrivals.filter(bytes => erec.frame_number_of(bytes) is not none)
   expect plain == receive(checked, shape.frame, sent.count, max_bytes)
-  expect plain.damaged == damaged and plain.salvaged == 0
+  expect plain.damaged == received.damaged and plain.salvaged == 0
 }
 
 test "whatever is lost, repeated, reordered or flipped, salvage does as the model says" (
@@ -166,7 +155,7 @@ test "whatever is lost, repeated, reordered or flipped, salvage does as the mode
   }
 
   rng.shuffle(edit arrivals)
-  expect_as_model(shape, sent, arrivals)
+  expect_salvage_as_model(shape, sent, arrivals)
 }
 
 test "every mix of a small frame's good, scratched and lost packets is as the model says" {
@@ -183,11 +172,11 @@ test "every mix of a small frame's good, scratched and lost packets is as the mo
           arrivals.push(packet)
           has_good = true
         }
-        1 => arrivals.push(flipped(packet, [96 + rng.below(16)]))
+        1 => arrivals.push(flipped(packet, [first_piece_bit + rng.below(16)]))
         else => {}
       }
     }
 
-    if has_good { expect_as_model(shape, sent, arrivals) }
+    if has_good { expect_salvage_as_model(shape, sent, arrivals) }
   }
 }

@@ -1,8 +1,7 @@
 // Sorting arrivals by their frame number.
 import random
 import ./erec { ReceiveError, Received, frame_number_of, receive }
-import ./link { Count, Shape, five_packets }
-import ./salvage { flipped }
+import ./packet_helpers { Count, Shape, five_packets, flipped }
 
 test "a packet whose checksum is wrong has a frame number only with salvage on" {
   packet = five_packets()[2]
@@ -40,8 +39,8 @@ test "frame_number_of can be passed as a function of just the bytes" {
 
 type Answer = received(Received) | failed(ReceiveError)
 
-fn answer(arrivals: [List<u8>], frame_number: Int, max_slots: Int, is_on: Bool) -> Answer {
-  received = receive(arrivals, frame_number, max_slots, 1_000, salvage: is_on) catch error {
+fn answer(arrivals: [List<u8>], frame_number: Int, max_slots: Int, salvage: Bool) -> Answer {
+  received = receive(arrivals, frame_number, max_slots, 1_000, salvage) catch error {
     return :failed(error)
   }
 
@@ -76,8 +75,8 @@ test "each frame gets the same answer from its own share as from all the arrival
   arrivals = damaged_recording(shape, edit rng)
   for frame in 0..5 {
     share = arrivals.filter(bytes => frame_number_of(bytes, salvage: true) == frame)
-    for (limit, is_on) in [(shape.count, false), (shape.count, true), (max_slots, true)] {
-      expect answer(share, frame, limit, is_on) == answer(arrivals, frame, limit, is_on)
+    for (limit, salvage) in [(shape.count, false), (shape.count, true), (max_slots, true)] {
+      expect answer(share, frame, limit, salvage) == answer(arrivals, frame, limit, salvage)
     }
   }
 }
