@@ -3,7 +3,8 @@ import random
 import ./erec { Received, Slots, Suspect, receive }
 import ./packet_helpers {
   Shape, decode_words, expect_unlisted_as_sent, first_piece_bit, five_packets, five_slots,
-  five_slots_from, flipped, forged, good, old_packet, outcome_of, scratched, whole, write_word,
+  five_slots_from, flipped, forged, good, old_packet, outcome_of, receive_five, scratched, whole,
+  write_word,
 }
 import ./packet_model { hex }
 
@@ -13,7 +14,7 @@ fn with_old_piece() -> Slots {
 
 test "an old data packet has its group's slots listed, even if another group is rebuilt" {
   (others, rebuilt) = each((good([0, 2, 3, 4]), 0), (good([2, 3, 4]), 1))
-  received = receive(others + [old_packet(1)], 7, 5, 22, salvage: each(false, true))
+  received = receive_five(others + [old_packet(1)], salvage: each(false, true))
   expect received == Received { slots: with_old_piece(), damaged: [1, 2, 3], rebuilt, missing: 0 }
 
   items = decode_words(received)
@@ -25,7 +26,7 @@ test "an old data packet has its group's slots listed, even if another group is 
 test "a burst that passes the checksum has its group's slots listed" {
   var arrivals = five_packets()
   for at, byte in hex("61d8f4ee") { arrivals[1][18 + at] ^= byte }
-  received = receive(arrivals, 7, 5, 22, salvage: each(false, true))
+  received = receive_five(arrivals, salvage: each(false, true))
   slots = five_slots_from("161da58daad0cae4dcd85d194e930a10b70873616e64")
   expect received == Received { slots, damaged: [1, 2, 3], rebuilt: 0, missing: 0 }
 
@@ -34,26 +35,26 @@ test "a burst that passes the checksum has its group's slots listed" {
 }
 
 test "an old repair packet has its group's slots listed, though they're right" {
-  received = receive(good([0, 1, 2, 3]) + [old_packet(4)], 7, 5, 22, salvage: each(false, true))
+  received = receive_five(good([0, 1, 2, 3]) + [old_packet(4)], salvage: each(false, true))
   expect received == Received { slots: five_slots(), damaged: [0, 1, 3, 4], rebuilt: 0, missing: 0 }
   expect decode_words(received).filter(item => item is :intact(_)) == [:intact(write_word("ate"))]
 }
 
 test "a scratched repair packet contradicts nothing" {
   arrivals = good([0, 1, 2, 3]) + [scratched(4, 114)]
-  expect receive(arrivals, 7, 5, 22, salvage: each(false, true)) == whole(five_slots(), 0)
+  expect receive_five(arrivals, salvage: each(false, true)) == whole(five_slots(), 0)
 }
 
 test "a group that lacks a good packet isn't checked" {
   var arrivals = good([0, 2, 4]) + [old_packet(1)]
   if each(false, true) { arrivals.push(scratched(3, 191)) }
-  expect receive(arrivals, 7, 5, 22, salvage: each(false, true)) == whole(with_old_piece(), 0)
+  expect receive_five(arrivals, salvage: each(false, true)) == whole(with_old_piece(), 0)
 }
 
 test "a group that disagrees changes no failure" {
   salvage = each(false, true)
-  expect receive(five_packets() + [old_packet(1)], 7, 5, 22, salvage) fails :conflict
-  expect receive(good([0, 2, 3, 4]) + [old_packet(1)], 7, 4, 22, salvage) fails :too_large
+  expect receive_five(five_packets() + [old_packet(1)], salvage) fails :conflict
+  expect receive_five(good([0, 2, 3, 4]) + [old_packet(1)], salvage, max_slots: 4) fails :too_large
 }
 
 test "if each group has one packet wrong, one lost or neither, the unlisted slots are as sent" (

@@ -2,8 +2,9 @@
 import random
 import ./erec { Item, Received, SendError, Slots, Suspect, receive, send }
 import ./packet_helpers {
-  Count, Shape, decode_words, expect_unlisted_as_sent, five_packets, five_slots, five_slots_from,
-  five_words, good, outcome_of, random_bytes, scratched, whole, write_word,
+  Count, Shape, decode_words, expect_unlisted_as_sent, five_header, five_packets, five_slots,
+  five_slots_from, five_words, good, outcome_of, random_bytes, receive_five, scratched, whole,
+  write_word,
 }
 import ./packet_model { Header, hex, make_packet }
 
@@ -68,16 +69,14 @@ test "any slots are sent as the model says" (shape: Shape, seed: Int) {
     == packet_model.plain_send(shape.header(), slots.to_bytes(), shape.piece_size)
 }
 
-fn receive_five(numbers: [Int]) -> Received { receive(good(numbers), 7, 5, 22) }
-
 test "the data packets alone give the slots" {
-  received = receive_five([0, 1, 2])
+  received = receive_five(good([0, 1, 2]))
   expect received == whole(five_slots(), 0)
   expect decode_words(received) == five_words().map(word => Item.intact(word))
 }
 
 test "a missing piece is zeros, and its slots are listed" {
-  received = receive_five([0, 1, 3])
+  received = receive_five(good([0, 1, 3]))
   slots = five_slots_from("161da58daad0cae4dcd85d194e936bc8000000000000")
   expect received == Received { slots, damaged: [3, 4], rebuilt: 0, missing: 1 }
 
@@ -95,14 +94,18 @@ test "a frame of no slots is within limits of 0" {
 }
 
 test "receiving fails if no packet of the frame remains" {
-  expect receive([], 7, 5, 22) fails :no_packets
-  expect receive([[], hex("0007")], 7, 5, 22) fails :no_packets
-  expect receive(five_packets(), each(8, -1, 65_536 + 7), each(5, 4), 22) fails :no_packets
+  expect receive_five([]) fails :no_packets
+  expect receive_five([[], hex("0007")]) fails :no_packets
+  expect receive_five(
+    five_packets(),
+    frame_number: each(8, -1, 65_536 + 7),
+    max_slots: each(5, 4),
+  ) fails :no_packets
 }
 
 test "a frame that exceeds either limit is refused" {
-  expect receive(five_packets(), 7, 4, 22) fails :too_large
-  expect receive(five_packets(), 7, 5, 21) fails :too_large
+  expect receive_five(five_packets(), max_slots: 4) fails :too_large
+  expect receive_five(five_packets(), max_bytes: 21) fails :too_large
 
   // This claims 35 terabytes.
   forged = hex("0007ffffffffffff0000000000996600e2")
@@ -110,40 +113,40 @@ test "a frame that exceeds either limit is refused" {
 }
 
 test "packets that differ conflict, wherever they come and whatever the limits" {
-  header = Header { frame: 7, count: 5, slot_size: 35, group_size: 2 }
   piece = hex("161da58daad0cae4")
   other = each(
-    send(five_slots(), 7, 25, 2)[0],
-    make_packet(Header { ..header, count: 4 }, 0, piece),
-    make_packet(Header { ..header, slot_size: 34 }, 0, piece),
-    make_packet(Header { ..header, group_size: 1 }, 0, piece),
-    make_packet(header, 1, piece),
-    make_packet(header, 4, piece),
-    make_packet(header, 2, hex("b70873616e640001")),  // Only its filling differs.
+    five_packets(packet_size: 25)[0],
+    make_packet(Header { ..five_header, count: 4 }, 0, piece),
+    make_packet(Header { ..five_header, slot_size: 34 }, 0, piece),
+    make_packet(Header { ..five_header, group_size: 1 }, 0, piece),
+    make_packet(five_header, 1, piece),
+    make_packet(five_header, 4, piece),
+    make_packet(five_header, 2, hex("b70873616e640001")),  // Only its filling differs.
   )
   var arrivals = five_packets()
   arrivals.insert(each(0..6), other)
-  expect receive(arrivals, 7, each(5, 4), 22) fails :conflict
+  expect receive_five(arrivals, max_slots: each(5, 4)) fails :conflict
 }
 
 test "packets of different sizes conflict, even with different numbers" {
-  expect receive([five_packets()[0], send(five_slots(), 7, 25, 2)[1]], 7, 5, 22) fails :conflict
+  expect receive_five([five_packets()[0], five_packets(packet_size: 25)[1]]) fails :conflict
 }
 
 test "bad packets and other frames' packets conflict with nothing" {
   past_its_end = make_packet(Header { frame: 7, count: 1, slot_size: 8, group_size: 0 }, 1, [0])
-  others = send(five_slots(), 8, 24, 2) + send(five_slots(), 8, 25, 2) + [past_its_end]
-  expect receive(others + five_packets() + others, 7, 5, 22) == whole(five_slots(), 0)
+  others =
+    five_packets(frame_number: 8) + five_packets(frame_number: 8, packet_size: 25) + [past_its_end]
+  expect receive_five(others + five_packets() + others) == whole(five_slots(), 0)
 }
 
 test "a piece is rebuilt in each group that lacks one" {
-  received = receive_five([4, 2, 3, 2])
+  received = receive_five(good([4, 2, 3, 2]))
   expect received == whole(five_slots(), 2)
   expect decode_words(received) == five_words().map(word => Item.intact(word))
 }
 
 test "one repair packet is enough to receive a frame" {
-  received = receive_five([3])
+  received = receive_five(good([3]))
   slots = five_slots_from("0000000000000000dcd85d194e936bc8000000000000")
   expect received == Received { slots, damaged: [0, 1, 3, 4], rebuilt: 1, missing: 2 }
   expect decode_words(received).filter(item => item is :intact(_)) == [:intact(write_word("ate"))]
@@ -151,9 +154,9 @@ test "one repair packet is enough to receive a frame" {
 
 test "a packet with any one bit flipped is ignored and rebuilt" {
   for bit in 0..192 {
-    var arrivals = five_packets() + [[], send(five_slots(), 8, 24, 2)[1]]
+    var arrivals = five_packets() + [[], five_packets(frame_number: 8)[1]]
     arrivals[1] = scratched(1, bit)
-    expect receive(arrivals, 7, 5, 22) == whole(five_slots(), 1)
+    expect receive_five(arrivals) == whole(five_slots(), 1)
   }
 }
 

@@ -26,10 +26,36 @@ pub fn five_words() -> List<Bits> {
 
 pub fn five_slots() -> Slots { erec.encode(five_words()) }
 
-// Returns slots of the same sizes as those, from their bytes in hex.
-pub fn five_slots_from(digits: Str) -> Slots { Slots.of_bytes(hex(digits), 5, 35) }
+// The words take 172 bits, so they make 5 slots of 35 bits, which take 22 bytes.
+pub const five_header = Header { frame: 7, count: 5, slot_size: 35, group_size: 2 }
+pub const five_byte_count = 22
 
-pub fn five_packets() -> List<List<u8>> { send(five_slots(), 7, 24, 2) }
+// Returns slots of those sizes, from their bytes in hex.
+pub fn five_slots_from(digits: Str) -> Slots {
+  Slots.of_bytes(hex(digits), five_header.count, five_header.slot_size)
+}
+
+// By default a piece is 8 bytes, so packets 0 to 2 hold the data, and 3 and 4 are for repair.
+// Packets 0, 2 and 4 are one group, and 1 and 3 are the other.
+pub fn five_packets(
+  frame_number: Int = five_header.frame,
+  packet_size: Int = 24,
+  group_size: Int = five_header.group_size,
+  slots: Slots = five_slots(),
+) -> List<List<u8>> {
+  send(slots, frame_number, packet_size, group_size)
+}
+
+// By default this asks for the five words' frame, with limits that it only just fits.
+pub fn receive_five(
+  arrivals: [List<u8>],
+  salvage: Bool = false,
+  frame_number: Int = five_header.frame,
+  max_slots: Int = five_header.count,
+  max_bytes: Int = five_byte_count,
+) -> Received {
+  receive(arrivals, frame_number, max_slots, max_bytes, salvage)
+}
 
 pub fn good(numbers: [Int]) -> List<List<u8>> { numbers.map(number => five_packets()[number]) }
 
@@ -38,7 +64,7 @@ pub fn scratched(number: Int, bit: Int) -> List<u8> { flipped(five_packets()[num
 // A packet that's left over from an older frame with the same number and sizes.
 pub fn old_packet(number: Int) -> List<u8> {
   slots = erec.encode(["a", "tiger", "bit", "my", "trousers"].map(word => write_word(word)))
-  send(slots, 7, 24, 2)[number]
+  five_packets(slots: slots)[number]
 }
 
 // ## Frames of any shape

@@ -1,13 +1,14 @@
 // Receiving with salvage on.
 import random
-import ./erec { Item, Received, Slots, Suspect, receive, send }
+import ./erec { Item, Received, Slots, Suspect, receive }
 import ./packet_helpers {
-  Shape, decode_words, expect_unlisted_as_sent, first_piece_bit, five_packets, five_slots,
-  five_slots_from, five_words, flipped, good, outcome_of, scratched, whole, write_word,
+  Shape, decode_words, expect_unlisted_as_sent, first_piece_bit, five_byte_count, five_header,
+  five_packets, five_slots, five_slots_from, five_words, flipped, good, outcome_of, receive_five,
+  scratched, whole, write_word,
 }
 import ./packet_model
 
-fn salvage_five(arrivals: [List<u8>]) -> Received { receive(arrivals, 7, 5, 22, salvage: true) }
+fn salvage_five(arrivals: [List<u8>]) -> Received { receive_five(arrivals, salvage: true) }
 
 fn last_piece_salvaged(slots: Slots) -> Received {
   Received { slots, damaged: [3, 4], rebuilt: 0, missing: 0, salvaged: 1 }
@@ -31,12 +32,15 @@ test "a piece is salvaged if only its checksum was hit, and its slots are listed
 
 test "salvage is off unless it's asked for" {
   arrivals = good([0, 1, 3]) + [scratched(2, 191)]
-  expect receive(arrivals, 7, 5, 22) == last_piece_missing()
-  expect receive(arrivals, 7, 5, 22, salvage: false) == last_piece_missing()
+  expect receive_five(arrivals, salvage: false) == last_piece_missing()
+
+  // `receive_five` has a default of its own, so this calls `receive` itself.
+  expect receive(arrivals, five_header.frame, five_header.count, five_byte_count)
+    == last_piece_missing()
 }
 
 test "a salvaged piece keeps its wrong bit" {
-  var arrivals = send(five_slots(), 7, 24, 0)
+  var arrivals = five_packets(group_size: 0)
   arrivals[1] = flipped(arrivals[1], [108])
   received = salvage_five(arrivals)
   slots = five_slots_from("161da58daad0cae4dcd05d194e936bc8b70873616e64")
@@ -108,18 +112,15 @@ test "pieces that are rebuilt before and after salvage are counted together" {
 
 test "salvage changes no failure" {
   salvage = each(false, true)
-  expect receive(
+  expect receive_five(
     List.filled_by(5, number => scratched(number, 191)),
-    7,
-    5,
-    22,
     salvage,
   ) fails :no_packets
 
   arrivals = good([0, 1, 3]) + [scratched(2, 191)]
-  expect receive(arrivals, 7, 4, 22, salvage) fails :too_large
-  expect receive(arrivals, 7, 5, 21, salvage) fails :too_large
-  expect receive(arrivals + [send(five_slots(), 7, 25, 2)[2]], 7, 5, 22, salvage) fails :conflict
+  expect receive_five(arrivals, salvage, max_slots: 4) fails :too_large
+  expect receive_five(arrivals, salvage, max_bytes: 21) fails :too_large
+  expect receive_five(arrivals + [five_packets(packet_size: 25)[2]], salvage) fails :conflict
 }
 
 // At least one arrival has to be good.
