@@ -104,9 +104,10 @@ test "every mix of a small frame's right, forged, scratched and lost packets is 
 
     if passing.is_empty() { continue }
     arrivals = failing + passing
-    expect outcome_of(receive(arrivals, 7, 5, 5))
-      == packet_model.salvaged_outcome(shape.header(), 2, passing)
-    expect outcome_of(receive(arrivals, 7, 5, 5, salvage: true))
-      == packet_model.salvaged_outcome(shape.header(), 2, arrivals)
+    for salvage in [false, true] {
+      expect outcome_of(
+        receive(arrivals, shape.frame, max_slots: 5, max_bytes: 5, salvage: salvage)
+      ) == packet_model.plain_receive(shape.header(), shape.piece_size, arrivals, salvage)
+    }
   }
 }

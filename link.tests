@@ -162,7 +162,7 @@ test "a packet with any one bit flipped is ignored and rebuilt" {
 
 fn expect_repair_as_model(shape: Shape, sent: Slots, numbers: [Int], received: Received) {
   expect outcome_of(received)
-    == packet_model.outcome(shape.header(), sent.to_bytes(), shape.piece_size, numbers)
+    == packet_model.outcome_after_loss(shape.header(), sent.to_bytes(), shape.piece_size, numbers)
   expect_unlisted_as_sent(received, sent)
 }
 

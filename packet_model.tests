@@ -1,4 +1,4 @@
-// Packets as their tickets word them, slowly and bit by bit. It calls none of the package's code.
+// Packets as README.md describes them, slowly and bit by bit. It calls none of the package's code.
 import codec
 
 // Reads hex, in which spaces are only for reading.
@@ -60,9 +60,14 @@ pub data Outcome {
   salvaged: Size = 0,
 }
 
-// What should be received if just these numbers arrive. It starts from the bytes that were sent, so
-// it needs no exclusive-or.
-pub fn outcome(header: Header, bytes: [u8], piece_size: Size, arrived: [Int]) -> Outcome {
+// What should be received if just these numbers arrive, as they were sent. It starts from the bytes
+// that were sent, so it needs no exclusive-or.
+pub fn outcome_after_loss(
+  header: Header,
+  bytes: [u8],
+  piece_size: Size,
+  arrived: [Int],
+) -> Outcome {
   (data_count, repair_count) = packet_counts(header, piece_size)
   lost = List
     .filled_by(data_count + repair_count, number => number)
@@ -87,17 +92,22 @@ pub fn outcome(header: Header, bytes: [u8], piece_size: Size, arrived: [Int]) ->
   expected
 }
 
-// What should be received with salvage on, if all the good packets have this header and size.
-pub fn salvaged_outcome(header: Header, piece_size: Size, arrivals: [List<u8>]) -> Outcome {
+// What should be received from any arrivals, if all the good packets have this header and size.
+pub fn plain_receive(
+  header: Header,
+  piece_size: Size,
+  arrivals: [List<u8>],
+  salvage: Bool,
+) -> Outcome {
   (data_count, repair_count) = packet_counts(header, piece_size)
   like = make_packet(header, 0, List.filled(piece_size, u8(0)))
   ours = arrivals.filter(bytes => bytes.size == like.size and bytes[..9] == like[..9])
   var pieces = Map<Int, List<u8>>()
   _ = take_first(edit pieces, ours.filter(bytes => is_checked(bytes)), data_count + repair_count)
-  disputed = disagreeing_numbers(pieces, data_count, repair_count)
+  disagreeing = disagreeing_numbers(pieces, data_count, repair_count)
   sure = rebuild_lone(edit pieces, data_count, repair_count)
-  taken =
-    take_first(edit pieces, ours.filter(bytes => not is_checked(bytes)), data_count + repair_count)
+  to_salvage = ours.filter(bytes => salvage and not is_checked(bytes))
+  taken = take_first(edit pieces, to_salvage, data_count + repair_count)
   unsure = rebuild_lone(edit pieces, data_count, repair_count)
 
   var expected = Outcome { bytes: [], rebuilt: sure.size + unsure.size }
@@ -105,7 +115,7 @@ pub fn salvaged_outcome(header: Header, piece_size: Size, arrivals: [List<u8>]) 
     expected.bytes.extend(pieces.get(number) else List.filled(piece_size, u8(0)))
     if taken.has(number) { expected.salvaged += 1 }
     if not pieces.has(number) { expected.missing += 1 }
-    if pieces.has(number) and not (taken + unsure + disputed).has(number) { continue }
+    if pieces.has(number) and not (taken + unsure + disagreeing).has(number) { continue }
     for bit in 8 * piece_size * number
         ..min(8 * piece_size * (number + 1), header.count * header.slot_size) {
       expected.damaged.push_unique(bit / header.slot_size)

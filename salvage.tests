@@ -128,7 +128,7 @@ fn expect_salvage_as_model(shape: Shape, sent: Slots, arrivals: [List<u8>]) {
   max_bytes = sent.to_bytes().size
   received = receive(arrivals, shape.frame, sent.count, max_bytes, salvage: true)
   expect outcome_of(received)
-    == packet_model.salvaged_outcome(shape.header(), shape.piece_size, arrivals)
+    == packet_model.plain_receive(shape.header(), shape.piece_size, arrivals, salvage: true)
   expect_unlisted_as_sent(received, sent)
 
   plain = receive(arrivals, shape.frame, sent.count, max_bytes)

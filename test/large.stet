@@ -55,14 +55,15 @@ fn try_shape(shape: Str, payload_sizes: [Int]) {
   var bytes = slots.to_bytes()
   bytes[first_bit / 8] ^= u8(0x80) >> (first_bit % 8)
   received = Slots.of_bytes(bytes, count, slots.slot_size)
-  salvaged = erec.decode(received, [damaged], (_, edit reader) => skip_item(edit reader))
+  after_damage = erec.decode(received, [damaged], (_, edit reader) => skip_item(edit reader))
   for index, item in items {
-    if not is_right(salvaged[index], item) { fail Mismatch { shape } }
+    if not is_right(after_damage[index], item) { fail Mismatch { shape } }
   }
 
+  suspects = after_damage.count(item => item is :suspect(_))
   Console.print(
     "{shape}: {bytes.size} bytes, encoded in {(encoded - started).ms()} ms, decoded in "
-      + "{(finished - encoded).ms()} ms, {salvaged.count(item => item is :suspect(_))} suspect after one bad slot"
+      + "{(finished - encoded).ms()} ms, {suspects} suspect after one bad slot"
   )
 }
 
@@ -102,16 +103,16 @@ fn try_lost_packets(code: Str, items: [Bits], read_item: fn(Size, edit Reader) f
 
     received = Slots.of_bytes(bytes, count, sent.slot_size)
     started = Clock.monotonic()
-    salvaged = erec.decode(received, damaged, read_item)
+    decoded = erec.decode(received, damaged, read_item)
     taken = Clock.monotonic() - started
     if taken > time_limit { fail TooSlow { shape, ms: taken.ms() } }
     for index, item in items {
       is_spared = item.size <= sent.slot_size and not is_lost[index / slots_in_packet]
-      if is_spared and salvaged[index] is not :intact(_) { fail Mismatch { shape } }
-      if not is_right(salvaged[index], item) { fail Mismatch { shape } }
+      if is_spared and decoded[index] is not :intact(_) { fail Mismatch { shape } }
+      if not is_right(decoded[index], item) { fail Mismatch { shape } }
     }
 
-    suspects = salvaged.count(item => item is :suspect(_))
+    suspects = decoded.count(item => item is :suspect(_))
     Console.print("{shape}: decoded in {taken.ms()} ms, {damaged.size} listed, {suspects} suspect")
   }
 }
