@@ -2,9 +2,8 @@
 import random
 import ./erec { Received, Slots, Suspect, receive }
 import ./packet_helpers {
-  Shape, decode_words, expect_unlisted_as_sent, first_piece_bit, five_packets, five_slots,
-  five_slots_from, flipped, forged, good, old_packet, outcome_of, receive_five, scratched, whole,
-  write_word,
+  Fate, Shape, decode_words, expect_unlisted_as_sent, five_packets, five_slots, five_slots_from,
+  flipped, forged, good, old_packet, outcome_of, receive_five, scratched, whole, write_word,
 }
 import ./packet_model { hex }
 
@@ -70,8 +69,7 @@ test "if each group has one packet wrong, one lost or neither, the unlisted slot
     number = group + group_count * rng.below((arrivals.size - group).ceil_div(group_count))
     match rng.below(4) {
       0 => arrivals[number] = older[number]
-      1 => arrivals[number] =
-        forged(arrivals[number], [first_piece_bit + rng.below(8 * shape.piece_size)])
+      1 => arrivals[number] = forged(arrivals[number], [shape.random_piece_bit(edit rng)])
       2 => arrivals[number] = flipped(arrivals[number], [rng.below(8 * arrivals[number].size)])
       else => {}
     }
@@ -84,26 +82,14 @@ test "if each group has one packet wrong, one lost or neither, the unlisted slot
   }
 }
 
-// Forgeries all flip the same bit, so two in one group cancel out.
 test "every mix of a small frame's right, forged, scratched and lost packets is as the model says" {
   (count, slot_size) = each((0, 9), (3, 0), (1, 24), (5, 7))
   shape = Shape { frame: 7, count, slot_size, piece_size: 2, group_size: each(0, 1, 2, 3) }
   var rng = random.new(1)
-  packets = shape.packets_of(shape.random_slots(edit rng))
-  for choice in 0..4.pow(packets.size) {
-    var passing = List<List<u8>>(), failing = List<List<u8>>()
-    bit = first_piece_bit + rng.below(16)
-    for number, packet in packets {
-      match choice / 4.pow(number) % 4 {
-        0 => passing.push(packet)
-        1 => passing.push(forged(packet, [bit]))
-        2 => failing.push(flipped(packet, [first_piece_bit + rng.below(16)]))
-        else => {}
-      }
-    }
-
-    if passing.is_empty() { continue }
-    arrivals = failing + passing
+  sent = shape.random_slots(edit rng)
+  for mix in shape.every_mix(sent, Fate.all, edit rng) {
+    // The scratched packets come first.
+    arrivals = mix.arrivals.sorted_by(bytes => packet_model.is_checked(bytes))
     for salvage in [false, true] {
       expect outcome_of(
         receive(arrivals, shape.frame, max_slots: 5, max_bytes: 5, salvage: salvage)

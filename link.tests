@@ -200,16 +200,9 @@ test "every choice of a small frame's packets is received as the model says" {
   shape = Shape { frame: 7, count, slot_size, piece_size: 2, group_size: each(0, 1, 2, 3, 6) }
   var rng = random.new(1)
   sent = shape.random_slots(edit rng)
-  packets = shape.packets_of(sent)
-  for choice in 1..(1 << packets.size) {
-    numbers =
-      List.filled_by(packets.size, number => number).filter(number => (choice >> number) & 1 == 1)
-    expect_repair_as_model(
-      shape,
-      sent,
-      numbers,
-      receive(numbers.map(number => packets[number]), 7, 20, 10),
-    )
+  for mix in shape.every_mix(sent, [:right, :lost], edit rng) {
+    received = receive(mix.arrivals, shape.frame, max_slots: 20, max_bytes: 10)
+    expect_repair_as_model(shape, sent, mix.good_numbers, received)
   }
 }
 

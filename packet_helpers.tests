@@ -107,11 +107,51 @@ pub fn flipped(packet: [u8], bits: [Int]) -> List<u8> {
   bytes
 }
 
-pub const first_piece_bit = 96
+// A packet's piece comes after its header of 96 bits.
+pub fn Shape.random_piece_bit(self, edit rng: random.Rng) -> Int { 96 + rng.below(8 * @piece_size) }
 
 // Flips these bits of a packet, and makes its checksum right.
 pub fn forged(packet: [u8], bits: [Int]) -> List<u8> {
   with_checksum(flipped(packet[..packet.size - 4], bits))
+}
+
+// What the link does to one packet. A forged or a scratched one has a bit of its piece flipped.
+pub type Fate = right | forged | scratched | lost
+
+// What arrives, in the order that it was sent, and the numbers of the good packets in it.
+pub data Mix { arrivals: List<List<u8>> = [], good_numbers: List<Int> = [] }
+
+// Returns every way to give each packet one of these fates that leaves a good packet. The forgeries
+// of one mix all flip the same bit, so two in one group cancel out.
+pub fn Shape.every_mix(self, sent: Slots, fates: [Fate], edit rng: random.Rng) -> List<Mix> {
+  packets = @packets_of(sent)
+  var mixes = List<Mix>()
+  for choice in 0..fates.size.pow(packets.size) {
+    var mix = Mix {}
+    forged_bit = @random_piece_bit(edit rng)
+    for number, packet in packets {
+      fate = fates[choice / fates.size.pow(number) % fates.size]
+      match fate {
+        :right => mix.arrivals.push(packet)
+        :forged => mix.arrivals.push(forged(packet, [forged_bit]))
+        :scratched => mix.arrivals.push(flipped(packet, [@random_piece_bit(edit rng)]))
+        :lost => {}
+      }
+
+      if fate is :right | :forged { mix.good_numbers.push(number) }
+    }
+
+    if not mix.good_numbers.is_empty() { mixes.push(mix) }
+  }
+
+  mixes
+}
+
+test "only the mixes with no good packet are left out" {
+  three_packets = Shape { frame: 7, count: 1, slot_size: 24, piece_size: 2, group_size: 2 }
+  var rng = random.new(1)
+  sent = three_packets.random_slots(edit rng)
+  expect three_packets.every_mix(sent, Fate.all, edit rng).size == 4.pow(3) - 2.pow(3)
 }
 
 // ## Answers

@@ -131,7 +131,7 @@ pub fn plain_receive(
   expected
 }
 
-fn is_checked(bytes: [u8]) -> Bool { with_checksum(bytes[..bytes.size - 4]) == bytes }
+pub fn is_checked(bytes: [u8]) -> Bool { with_checksum(bytes[..bytes.size - 4]) == bytes }
 
 // Gives each number that has no piece that of its first packet, and returns those numbers.
 fn take_first(edit pieces: Map<Int, List<u8>>, packets: [List<u8>], count: Int) -> List<Int> {

@@ -2,9 +2,9 @@
 import random
 import ./erec { Item, Received, Slots, Suspect, receive }
 import ./packet_helpers {
-  Shape, decode_words, expect_unlisted_as_sent, first_piece_bit, five_byte_count, five_header,
-  five_packets, five_slots, five_slots_from, five_words, flipped, good, outcome_of, receive_five,
-  scratched, whole, write_word,
+  Shape, decode_words, expect_unlisted_as_sent, five_byte_count, five_header, five_packets,
+  five_slots, five_slots_from, five_words, flipped, good, outcome_of, receive_five, scratched,
+  whole, write_word,
 }
 import ./packet_model
 
@@ -164,20 +164,7 @@ test "every mix of a small frame's good, scratched and lost packets is as the mo
   shape = Shape { frame: 7, count, slot_size, piece_size: 2, group_size: each(0, 1, 2, 3, 6) }
   var rng = random.new(1)
   sent = shape.random_slots(edit rng)
-  packets = shape.packets_of(sent)
-  for choice in 0..3.pow(packets.size) {
-    var arrivals = List<List<u8>>(), has_good = false
-    for number, packet in packets {
-      match choice / 3.pow(number) % 3 {
-        0 => {
-          arrivals.push(packet)
-          has_good = true
-        }
-        1 => arrivals.push(flipped(packet, [first_piece_bit + rng.below(16)]))
-        else => {}
-      }
-    }
-
-    if has_good { expect_salvage_as_model(shape, sent, arrivals) }
+  for mix in shape.every_mix(sent, [:right, :scratched, :lost], edit rng) {
+    expect_salvage_as_model(shape, sent, mix.arrivals)
   }
 }
