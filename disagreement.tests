@@ -1,6 +1,6 @@
 // Receiving good packets that hold wrong pieces.
 import random
-import ./erec { Received, Slots, Suspect, receive }
+import ./erec { Bits, Received, Slots, Suspect, receive, send }
 import ./packet_helpers {
   Fate, Shape, decode_words, expect_unlisted_as_sent, five_packets, five_slots, five_slots_from,
   flipped, forged, good, old_packet, outcome_of, receive_five, scratched, whole, write_word,
@@ -48,6 +48,46 @@ test "a group that lacks a good packet isn't checked" {
   var arrivals = good([0, 2, 4]) + [old_packet(1)]
   if each(false, true) { arrivals.push(scratched(3, 191)) }
   expect receive_five(arrivals, salvage: each(false, true)) == whole(with_old_piece(), 0)
+}
+
+test "a group that's all old agrees with itself, so none is listed" {
+  arrivals = good([0, 2, 4]) + [old_packet(1), old_packet(3)]
+  expect receive_five(arrivals, salvage: each(false, true)) == whole(with_old_piece(), 0)
+}
+
+test "a piece that's rebuilt from an old repair packet isn't listed" {
+  arrivals = good([0, 2, 4]) + [old_packet(3)]
+  expect receive_five(arrivals, salvage: each(false, true)) == whole(with_old_piece(), 1)
+}
+
+test "a wrong bit in the filling makes its group disagree, if the whole group arrives" {
+  salvage = each(false, true)
+  arrivals = good([0, 1]) + [forged(five_packets()[2], [159])] + good([3])
+  expect receive_five(arrivals + good([4]), salvage)
+    == Received { slots: five_slots(), damaged: [0, 1, 3, 4], rebuilt: 0, missing: 0 }
+  expect receive_five(arrivals, salvage) == whole(five_slots(), 0)
+}
+
+test "a slot in both a group that disagrees and a lost piece is listed once" {
+  arrivals = good([0, 3]) + [old_packet(1), scratched(2, 114)]
+  with_zeros = five_slots_from("161da58daad0cae4c8d89a5d2e136bcb000000000000")
+  expect receive_five(arrivals)
+    == Received { slots: with_zeros, damaged: [1, 2, 3, 4], rebuilt: 0, missing: 1 }
+
+  with_scratch = five_slots_from("161da58daad0cae4c8d89a5d2e136bcbb70853616e64")
+  expect receive_five(arrivals, salvage: true)
+    == Received { slots: with_scratch, damaged: [1, 2, 3, 4], rebuilt: 0, missing: 0, salvaged: 1 }
+}
+
+test "slots of size 0 aren't listed, though their group disagrees" {
+  slots = erec.encode(List.filled(3, Bits.new()))
+  expect slots.count == 3 and slots.slot_size == 0
+  var arrivals = send(slots, frame_number: 7, packet_size: 17, group_size: 1)
+  expect arrivals.size == 2
+
+  arrivals[1] = forged(arrivals[1], [96])
+  expect receive(arrivals, frame_number: 7, max_slots: 5, max_bytes: 22, salvage: each(false, true))
+    == whole(slots, 0)
 }
 
 test "a group that disagrees changes no failure" {

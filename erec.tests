@@ -181,6 +181,12 @@ test "a damaged slot has to exist" {
   expect decode_digits(["1", "1"], [0, index], :counted(1)) fails NoSuchSlot { index }
 }
 
+test "a listed slot that doesn't exist is named in the failure" {
+  var shown = ""
+  _ = decode_digits(["1", "1", "1", "1", "1"], [5], :counted(1)) catch error { shown = "{error}" }
+  expect shown == "slot 5 is listed as damaged, but there's no such slot"
+}
+
 // Checks what a user relies on against the items that were sent, with no use of the model.
 fn expect_damage_contained(items: [Text], received: [Text], damaged: [Int], code: Code) {
   listed = decode_digits(received, damaged, code)

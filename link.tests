@@ -1,6 +1,6 @@
 // Sending and receiving.
 import random
-import ./erec { Item, Received, SendError, Slots, Suspect, receive, send }
+import ./erec { Item, ReceiveError, Received, SendError, Slots, Suspect, receive, send }
 import ./packet_helpers {
   Count, Shape, decode_words, expect_unlisted_as_sent, five_header, five_packets, five_slots,
   five_slots_from, five_words, good, outcome_of, random_bytes, receive_five, scratched, whole,
@@ -53,6 +53,17 @@ test "sending says which number is too large for its field" {
 
   expect send(zero_slots(16_777_215, 0), 7, 24, 2).size == 2
   expect send(zero_slots(1, 16_777_215), 7, 65_535, 0).size == 33
+}
+
+test "a frame that would need too many packets shows the first number that's too large" {
+  (count, slot_size, expected) = each(
+    (16_777_216, 8, "slot count 16777216 is more than 16,777,215"),
+    (9, 16_777_216, "slot size 16777216 is more than 16,777,215"),
+    (9, 16_777_215, "packet number 37748733 is more than 16,777,215"),
+  )
+  var shown = ""
+  _ = send(zero_slots(count, slot_size), 7, 17, 1) catch error { shown = "{error}" }
+  expect shown == expected
 }
 
 test "sending names the first of several faults" {
@@ -137,6 +148,12 @@ test "bad packets and other frames' packets conflict with nothing" {
   others =
     five_packets(frame_number: 8) + five_packets(frame_number: 8, packet_size: 25) + [past_its_end]
   expect receive_five(others + five_packets() + others) == whole(five_slots(), 0)
+}
+
+test "receiving's failures show as sentences" {
+  expect "{ReceiveError.no_packets}" == "no good packet of the frame arrived"
+  expect "{ReceiveError.conflict}" == "the frame's packets conflict"
+  expect "{ReceiveError.too_large}" == "the frame exceeds max_slots or max_bytes"
 }
 
 test "a piece is rebuilt in each group that lacks one" {

@@ -1,7 +1,9 @@
 // Sorting arrivals by their frame number.
 import random
 import ./erec { ReceiveError, Received, frame_number_of, receive }
-import ./packet_helpers { Count, Shape, five_packets, flipped }
+import ./packet_helpers {
+  Count, Shape, five_packets, five_slots, flipped, good, receive_five, scratched, whole,
+}
 
 test "a packet whose checksum is wrong has a frame number only with salvage on" {
   packet = five_packets()[2]
@@ -35,6 +37,19 @@ test "a size or a packet number that's out of range gives no frame number, even 
 test "frame_number_of can be passed as a function of just the bytes" {
   arrivals = [five_packets()[0], flipped(five_packets()[1], [191])]
   expect arrivals.filter_map(frame_number_of) == [7]
+}
+
+fn share_of(arrivals: [List<u8>], frame_number: Int) -> List<List<u8>> {
+  arrivals.filter(bytes => frame_number_of(bytes, salvage: true) == frame_number)
+}
+
+test "a scratch in its frame number sorts a packet into a frame that was never sent" {
+  arrivals = good([0, 1]) + [scratched(2, 15)] + good([3, 4])
+  expect share_of(arrivals, 6) == [scratched(2, 15)]
+
+  salvage = each(false, true)
+  expect receive_five(share_of(arrivals, 6), salvage, frame_number: 6) fails :no_packets
+  expect receive_five(share_of(arrivals, 7), salvage) == whole(five_slots(), 1)
 }
 
 type Answer = received(Received) | failed(ReceiveError)
@@ -74,7 +89,7 @@ test "each frame gets the same answer from its own share as from all the arrival
   var rng = random.new(seed)
   arrivals = damaged_recording(shape, edit rng)
   for frame in 0..5 {
-    share = arrivals.filter(bytes => frame_number_of(bytes, salvage: true) == frame)
+    share = share_of(arrivals, frame)
     for (limit, salvage) in [(shape.count, false), (shape.count, true), (max_slots, true)] {
       expect answer(share, frame, limit, salvage) == answer(arrivals, frame, limit, salvage)
     }
