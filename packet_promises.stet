@@ -215,14 +215,8 @@ internal spec fn Received.reports(
     }
 }
 
-// Whether every arrival is one of its packets, a bad packet or another frame's.
-internal spec fn Sending.explains(self, arrivals: [List<u8>], frame_number: Int) -> Bool {
-  @is_right() and every bytes in arrivals {
-    if kept(bytes, frame_number) is some(given) { @has(given) }
-  }
-}
-
-// Like `explains`, but a good packet may hold a wrong piece if the rest of its group came as sent.
+// Whether every arrival is one of its packets, a bad packet or another frame's, except that a good
+// packet may hold a wrong piece if the rest of its group came as sent.
 internal spec fn Sending.exposes_wrong_pieces(
   self,
   arrivals: [List<u8>],

@@ -77,14 +77,8 @@ pub fn receive(
     }
   }
 
-  // Every slot that isn't listed is exactly as sent.
-  claim every sending: Sending {
-    if succeeds and sending.explains(arrivals, frame_number) {
-      result.slots.match_outside(sending.slots, result.damaged)
-    }
-  }
-
-  // That holds even if some good packets hold wrong pieces, so long as their groups can show it.
+  // Every slot that isn't listed is exactly as sent, even if some good packets hold wrong pieces,
+  // so long as their groups can show it.
   claim every sending: Sending {
     if succeeds and sending.exposes_wrong_pieces(arrivals, frame_number) {
       result.slots.match_outside(sending.slots, result.damaged)
@@ -95,10 +89,7 @@ pub fn receive(
   if frame.slot_count > max_slots or frame.byte_count() > max_bytes { fail :too_large }
   proof gathered_pieces_are_good(arrivals, frame, arrived)
   prove every sending: Sending {
-    if sending.explains(arrivals, frame_number)
-        or sending.exposes_wrong_pieces(arrivals, frame_number) {
-      sending.led_to(frame, arrivals)
-    }
+    if sending.exposes_wrong_pieces(arrivals, frame_number) { sending.led_to(frame, arrivals) }
   } by {
     wrong_pieces_are_alone(sending, arrivals, frame, arrived)
   }

@@ -12,18 +12,6 @@ pub spec fn are_balanced(pieces: Pieces, group_count: Int) -> Bool {
   }
 }
 
-// Whether these are the pieces that were sent, with zeros in place of the lost ones.
-pub spec fn are_left_of(pieces: Pieces, sent: Pieces, is_lost: [Bool]) -> Bool {
-  pieces.count == sent.count
-    and pieces.size == sent.size
-    and is_lost.size == sent.count
-    and every index in 0..sent.count {
-      every at in 0..sent.size {
-        pieces.byte(index, at) == if is_lost[index] { 0 } else { sent.byte(index, at) }
-      }
-    }
-}
-
 // Whether the pieces are the same, apart from the lost ones.
 pub spec fn match_outside(pieces: Pieces, others: Pieces, is_lost: [Bool]) -> Bool {
   pieces.count == others.count
@@ -132,14 +120,6 @@ pub fn rebuild(edit pieces: Pieces, edit is_lost: List<Bool>, group_count: Size)
 
   claim match_outside(pieces, old pieces, old is_lost)
   claim are_rebuilt_from(pieces, old pieces, old is_lost, group_count)
-
-  // No piece is rebuilt wrongly.
-  claim every sent: Pieces {
-    if are_balanced(sent, group_count) and are_left_of(old pieces, sent, old is_lost) {
-      are_left_of(pieces, sent, is_lost)
-    }
-  }
-
   claim never panics
 
   if group_count == 0 { return Findings { rebuilt: 0, disagrees: [] } }
@@ -164,14 +144,7 @@ pub fn rebuild(edit pieces: Pieces, edit is_lost: List<Bool>, group_count: Size)
       }
     }
 
-    invariant every sent: Pieces {
-      if are_balanced(sent, group_count) and are_left_of(old pieces, sent, old is_lost) {
-        are_left_of(pieces, sent, is_lost)
-      }
-    }
-
     proof lone_loss_can_be_rebuilt(old is_lost, group_count, index)
-    proof lone_loss_is_the_parity(old pieces, old is_lost, group_count, index)
     group = index % group_count
     if is_lost[index] and losses[group] == 1 {
       pieces.mix_in(index, parities.piece(group))

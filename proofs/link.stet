@@ -13,6 +13,11 @@ proof fn only_sent_packets_remain(
     Sending { slots, frame, pieces }.explains(arrivals, frame.number)
   }
 
+  // With no wrong piece at all, they meet the condition of the claim on `receive`.
+  claim any pieces: Pieces {
+    Sending { slots, frame, pieces }.exposes_wrong_pieces(arrivals, frame.number)
+  }
+
   claim not erec.has_conflict(arrivals, frame.number)
   claim every bytes in arrivals {
     (erec.kept(bytes, frame.number) is not none) == packets.has(bytes)

@@ -126,8 +126,7 @@ proof fn wrong_pieces_are_alone(
   frame: Frame,
   arrived: Map<Int, [u8]>,
 ) {
-  require sending.explains(arrivals, frame.number)
-    or sending.exposes_wrong_pieces(arrivals, frame.number)
+  require sending.exposes_wrong_pieces(arrivals, frame.number)
   require has_frame(arrivals, frame.number, frame),
     are_gathered(arrivals, frame.number, frame, arrived)
   claim sending.led_to(frame, arrivals)
@@ -201,6 +200,13 @@ proof fn undoubted_pieces_are_as_sent(
     if not sending.delivered(arrivals, number) {
       lone_error_shows(sending, arrivals, placed, number, at)
     }
+  }
+}
+
+// Whether every arrival is one of its packets, a bad packet or another frame's.
+internal spec fn Sending.explains(self, arrivals: [List<u8>], frame_number: Int) -> Bool {
+  @is_right() and every bytes in arrivals {
+    if kept(bytes, frame_number) is some(given) { @has(given) }
   }
 }
 

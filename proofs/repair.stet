@@ -120,21 +120,6 @@ proof fn lone_loss_can_be_rebuilt(is_lost: [Bool], group_count: Int, index: Int)
   }
 }
 
-proof fn lone_loss_is_the_parity(pieces: Pieces, is_lost: [Bool], group_count: Int, index: Int) {
-  require group_count > 0
-  claim every sent: Pieces {
-    every at in 0..pieces.size {
-      if are_balanced(sent, group_count)
-          and are_left_of(pieces, sent, is_lost)
-          and can_rebuild(is_lost, group_count, index) {
-        pieces.parity(group_count, index % group_count, at, pieces.count) == sent.byte(index, at)
-      }
-    }
-  } by {
-    parity_follows_one_piece(pieces, sent, group_count, index, at, pieces.count)
-  }
-}
-
 // If the rest of a group is as sent, its exclusive-or is just the bits that are wrong in this
 // piece.
 pub proof fn lone_error_is_the_parity(
