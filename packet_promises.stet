@@ -69,7 +69,7 @@ internal spec fn has_conflict(arrivals: [List<u8>], frame_number: Int) -> Bool {
 }
 
 // For each of a frame's packets, whether no good copy of it arrived.
-internal spec fn losses(arrivals: [List<u8>], frame: Frame) -> [Bool] {
+internal spec fn lost_packets(arrivals: [List<u8>], frame: Frame) -> [Bool] {
   opaque
 
   claim result.size == frame.packet_count()
@@ -95,6 +95,11 @@ internal spec fn still_missing(frame: Frame, is_lost: [Bool]) -> [Bool] {
 
   range_list(0, is_lost.size)
     .map(number => is_lost[number] and not repair.can_rebuild(is_lost, frame.group_count(), number))
+}
+
+// For each of a frame's pieces, whether the good packets neither hold nor rebuild it.
+internal spec fn unrepaired(arrivals: [List<u8>], frame: Frame) -> [Bool] {
+  still_missing(frame, lost_packets(arrivals, frame))
 }
 
 // One byte of the piece in a good packet with this number, or 0 if none arrived. Unless there's a
@@ -130,7 +135,7 @@ internal spec fn group_disagrees(arrivals: [List<u8>], frame: Frame, number: Int
 
   if frame.group_count() == 0 { return false }
   group = number % frame.group_count()
-  (every other, lost in losses(arrivals, frame) {
+  (every other, lost in lost_packets(arrivals, frame) {
     not lost or other % frame.group_count() != group
   })
     and any at in 0..frame.piece_size() {
@@ -138,24 +143,26 @@ internal spec fn group_disagrees(arrivals: [List<u8>], frame: Frame, number: Int
     }
 }
 
-// For each of a frame's pieces, whether it's missing or its group disagrees.
-internal spec fn doubts(arrivals: [List<u8>], frame: Frame, is_missing: [Bool]) -> [Bool] {
+// For each of a frame's pieces, whether its slots are listed as damaged. They are if the good
+// packets neither hold nor rebuild it, or if its group disagrees.
+internal spec fn listed_pieces(arrivals: [List<u8>], frame: Frame) -> [Bool] {
   opaque
 
-  claim result.size == is_missing.size
-  claim every number, doubted in result {
-    doubted == (is_missing[number] or group_disagrees(arrivals, frame, number))
+  claim result.size == frame.packet_count()
+  claim every number, listed in result {
+    listed == (unrepaired(arrivals, frame)[number] or group_disagrees(arrivals, frame, number))
   }
 
-  range_list(0, is_missing.size)
-    .map(number => is_missing[number] or group_disagrees(arrivals, frame, number))
+  range_list(0, frame.packet_count())
+    .map(number => unrepaired(arrivals, frame)[number] or group_disagrees(arrivals, frame, number))
 }
 
-internal spec fn has_missing_bit(frame: Frame, is_missing: [Bool], slot: Int) -> Bool {
+// Whether a slot has a bit in any of the marked pieces.
+internal spec fn has_bit_in(frame: Frame, is_marked: [Bool], slot: Int) -> Bool {
   opaque
 
   any at in slot * frame.slot_size..(slot + 1) * frame.slot_size {
-    is_missing.get(at / 8 / frame.piece_size()) == true
+    is_marked.get(at / 8 / frame.piece_size()) == true
   }
 }
 
@@ -187,22 +194,16 @@ internal spec fn missing_count(frame: Frame, is_missing: [Bool]) -> Int {
   is_missing[..frame.data_count()].count(missing => missing)
 }
 
-// Whether the sizes, the counts and the damaged list are just what these losses call for. Only the
-// counts depend on salvage and on the scratched arrivals.
-internal spec fn Received.reports(
-  self,
-  frame: Frame,
-  is_lost: [Bool],
-  arrivals: [List<u8>],
-  salvage: Bool,
-) -> Bool {
-  is_missing = still_missing(frame, is_lost)
+// Whether the sizes, the counts and the damaged list are just what these arrivals call for. The
+// good packets alone decide the list, and only the counts depend on salvage.
+internal spec fn Received.reports(self, frame: Frame, arrivals: [List<u8>], salvage: Bool) -> Bool {
+  is_lost = lost_packets(arrivals, frame)
+  is_missing = unrepaired(arrivals, frame)
   is_left = unsalvaged(arrivals, frame, is_missing)
-  is_lost.size == frame.packet_count()
-    and @slots.count == frame.slot_count
+  @slots.count == frame.slot_count
     and @slots.slot_size == frame.slot_size
     and (every slot in 0..frame.slot_count {
-      @damaged.has(slot) == has_missing_bit(frame, doubts(arrivals, frame, is_missing), slot)
+      @damaged.has(slot) == has_bit_in(frame, listed_pieces(arrivals, frame), slot)
     })
     and if salvage {
       @rebuilt == rebuildable_count(frame, is_lost) + rebuildable_count(frame, is_left)

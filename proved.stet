@@ -157,11 +157,7 @@ pub fn receive_after_any_loss(
   // No group disagrees, so a slot is listed only for a piece that's lost and can't be rebuilt.
   claim if succeeds {
     every slot in 0..slots.count {
-      result.damaged.has(slot) == erec.has_missing_bit(
-        frame,
-        erec.still_missing(frame, erec.losses(arrivals, frame)),
-        slot,
-      )
+      result.damaged.has(slot) == erec.has_bit_in(frame, erec.unrepaired(arrivals, frame), slot)
     }
   }
 
@@ -175,13 +171,12 @@ pub fn receive_after_any_loss(
   }
 
   proof only_sent_packets_remain(slots, frame, packets, arrivals)
-  proof only_missing_pieces_are_doubted(slots, frame, arrivals)
+  proof only_missing_pieces_are_listed(slots, frame, arrivals)
   proof one_loss_per_group_is_repaired(frame, packets, arrivals)
   received = erec.receive(arrivals, frame.number, max_slots, max_bytes, salvage)
   prove received.slots.match_outside(slots, received.damaged)
   prove if received.damaged.first() is some(slot) {
-    slot < slots.count
-      and erec.has_missing_bit(frame, erec.still_missing(frame, erec.losses(arrivals, frame)), slot)
+    slot < slots.count and erec.has_bit_in(frame, erec.unrepaired(arrivals, frame), slot)
   }
 
   proof matching_slots_are_equal(received.slots, slots)

@@ -71,7 +71,7 @@ pub fn receive(
         if given.slot_count > max_slots or given.slot_count * given.slot_size > 8 * max_bytes {
           fails :too_large
         } else {
-          succeeds and result.reports(given, losses(arrivals, given), arrivals, salvage)
+          succeeds and result.reports(given, arrivals, salvage)
         }
       }
     }
@@ -143,7 +143,7 @@ fn assemble(
   salvage: Bool,
 ) -> Received {
   proved require fit_frame(arrived, frame), are_good_pieces(arrived, arrivals, frame)
-  claim result.reports(frame, losses(arrivals, frame), arrivals, salvage)
+  claim result.reports(frame, arrivals, salvage)
   claim are_ascending_below(result.damaged, frame.slot_count)
   claim every sending: Sending {
     if sending.led_to(frame, arrivals) { result.slots.match_outside(sending.slots, result.damaged) }
@@ -161,17 +161,18 @@ fn assemble(
     is_lost[number] = false
   }
 
-  prove is_lost == losses(arrivals, frame)
+  prove is_lost == lost_packets(arrivals, frame)
   spec placed = pieces
   findings = repair.rebuild(edit pieces, edit is_lost, frame.group_count())
   spec is_missing = is_lost
-  prove is_missing == still_missing(frame, losses(arrivals, frame))
+  prove is_missing == unrepaired(arrivals, frame)
 
-  // A scratched piece may be wrong, and so may a piece that's rebuilt from it. Nor can it dispute a
-  // good one. So the list has to be made before salvage.
-  is_listed = List.filled_by(is_lost.size, number => is_lost[number] or findings.disputes(number))
-  proof placed_pieces_show_disputes(placed, arrivals, frame)
-  prove is_listed == doubts(arrivals, frame, is_missing)
+  // A scratched piece may be wrong, and so may a piece that's rebuilt from it. Nor can it make a
+  // group disagree. So the list has to be made before salvage.
+  is_listed =
+    List.filled_by(is_lost.size, number => is_lost[number] or findings.group_disagrees(number))
+  proof placed_pieces_show_disagreement(placed, arrivals, frame)
+  prove is_listed == listed_pieces(arrivals, frame)
   damaged = damaged_slots(frame, is_listed)
   spec repaired = pieces
   var rebuilt = findings.rebuilt, salvaged = 0
@@ -185,7 +186,7 @@ fn assemble(
   prove every sending: Sending {
     if sending.led_to(frame, arrivals) { repair.match_outside(pieces, sending.pieces, is_listed) }
   } by {
-    undoubted_pieces_are_as_sent(sending, arrivals, placed, repaired)
+    unlisted_pieces_are_as_sent(sending, arrivals, placed, repaired)
   }
 
   bytes = pieces.bytes[..frame.byte_count()]
@@ -250,9 +251,7 @@ fn take_scratched(
 fn damaged_slots(frame: Frame, is_listed: [Bool]) -> List<Int> {
   proved require is_listed.size == frame.packet_count()
   claim are_ascending_below(result, frame.slot_count)
-  claim every slot in 0..frame.slot_count {
-    result.has(slot) == has_missing_bit(frame, is_listed, slot)
-  }
+  claim every slot in 0..frame.slot_count { result.has(slot) == has_bit_in(frame, is_listed, slot) }
 
   claim never panics
 

@@ -12,14 +12,14 @@ pub spec fn are_balanced(pieces: Pieces, group_count: Int) -> Bool {
   }
 }
 
-// Whether the pieces are the same, apart from the lost ones.
-pub spec fn match_outside(pieces: Pieces, others: Pieces, is_lost: [Bool]) -> Bool {
+// Whether the pieces are the same, apart from those that may differ.
+pub spec fn match_outside(pieces: Pieces, others: Pieces, may_differ: [Bool]) -> Bool {
   pieces.count == others.count
     and pieces.size == others.size
-    and is_lost.size == others.count
+    and may_differ.size == others.count
     and every index in 0..others.count {
       every at in 0..others.size {
-        is_lost[index] or pieces.byte(index, at) == others.byte(index, at)
+        may_differ[index] or pieces.byte(index, at) == others.byte(index, at)
       }
     }
 }
@@ -37,7 +37,7 @@ pub spec fn can_rebuild(is_lost: [Bool], group_count: Int, index: Int) -> Bool {
 }
 
 // Whether a piece's group has lost nothing, and yet its exclusive-or isn't zero.
-pub spec fn is_disputed(pieces: Pieces, is_lost: [Bool], group_count: Int, index: Int) -> Bool {
+pub spec fn group_disagrees(pieces: Pieces, is_lost: [Bool], group_count: Int, index: Int) -> Bool {
   opaque
 
   group_count > 0
@@ -96,8 +96,8 @@ pub fn add_repairs(edit pieces: Pieces, group_count: Size) {
 // How many pieces were rebuilt, and for each group, whether it disagrees.
 pub data Findings { rebuilt: Size, disagrees: List<Bool> }
 
-// Nothing shows which piece of a group that disagrees is wrong, so all of them are in doubt.
-pub fn Findings.disputes(self, index: Size) -> Bool {
+// Nothing shows which piece of a group that disagrees is wrong, so this is true for all of them.
+pub fn Findings.group_disagrees(self, index: Size) -> Bool {
   not @disagrees.is_empty() and @disagrees[index % @disagrees.size]
 }
 
@@ -115,7 +115,7 @@ pub fn rebuild(edit pieces: Pieces, edit is_lost: List<Bool>, group_count: Size)
     .count(index => can_rebuild(old is_lost, group_count, index))
 
   claim every index in 0..pieces.count {
-    result.disputes(index) == is_disputed(old pieces, old is_lost, group_count, index)
+    result.group_disagrees(index) == group_disagrees(old pieces, old is_lost, group_count, index)
   }
 
   claim match_outside(pieces, old pieces, old is_lost)
@@ -123,7 +123,7 @@ pub fn rebuild(edit pieces: Pieces, edit is_lost: List<Bool>, group_count: Size)
   claim never panics
 
   if group_count == 0 { return Findings { rebuilt: 0, disagrees: [] } }
-  losses = count_losses(is_lost, group_count)
+  loss_counts = count_losses(is_lost, group_count)
   parities = pieces.parities(group_count)
   var rebuilt = 0
   for index in 0..pieces.count - group_count {
@@ -146,7 +146,7 @@ pub fn rebuild(edit pieces: Pieces, edit is_lost: List<Bool>, group_count: Size)
 
     proof lone_loss_can_be_rebuilt(old is_lost, group_count, index)
     group = index % group_count
-    if is_lost[index] and losses[group] == 1 {
+    if is_lost[index] and loss_counts[group] == 1 {
       pieces.mix_in(index, parities.piece(group))
       is_lost[index] = false
       rebuilt += 1
@@ -155,7 +155,7 @@ pub fn rebuild(edit pieces: Pieces, edit is_lost: List<Bool>, group_count: Size)
 
   disagrees = List.filled_by(
     group_count,
-    group => losses[group] == 0 and parities.piece(group).any(byte => byte != 0),
+    group => loss_counts[group] == 0 and parities.piece(group).any(byte => byte != 0),
   )
 
   Findings { rebuilt, disagrees }
@@ -171,10 +171,10 @@ fn count_losses(is_lost: [Bool], group_count: Size) -> List<Int> {
 
   claim never panics
 
-  var losses = List.filled(group_count, 0)
+  var loss_counts = List.filled(group_count, 0)
   for index, lost in is_lost {
-    if lost { losses[index % group_count] += 1 }
+    if lost { loss_counts[index % group_count] += 1 }
   }
 
-  losses
+  loss_counts
 }

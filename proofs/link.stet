@@ -29,7 +29,7 @@ proof fn only_sent_packets_remain(
 
   claim packets.size == frame.packet_count()
   claim every number, bytes in packets {
-    erec.losses(arrivals, frame)[number] == not arrivals.has(bytes)
+    erec.lost_packets(arrivals, frame)[number] == not arrivals.has(bytes)
   }
 
   prove every number, bytes in packets {
@@ -39,18 +39,18 @@ proof fn only_sent_packets_remain(
   }
 }
 
-proof fn only_missing_pieces_are_doubted(slots: Slots, frame: Frame, arrivals: [List<u8>]) {
-  spec is_missing = erec.still_missing(frame, erec.losses(arrivals, frame))
+proof fn only_missing_pieces_are_listed(slots: Slots, frame: Frame, arrivals: [List<u8>]) {
+  spec is_missing = erec.unrepaired(arrivals, frame)
 
   require any pieces: Pieces {
     Sending { slots, frame, pieces }.explains(arrivals, frame.number)
   }
 
-  claim erec.doubts(arrivals, frame, is_missing) == is_missing
+  claim erec.listed_pieces(arrivals, frame) == is_missing
 
   prove every pieces: Pieces {
     if Sending { slots, frame, pieces }.explains(arrivals, frame.number) {
-      erec.doubts(arrivals, frame, is_missing) == is_missing
+      erec.listed_pieces(arrivals, frame) == is_missing
     }
   } by {
     erec.one_sending_never_disagrees(Sending { slots, frame, pieces }, arrivals)
@@ -58,17 +58,17 @@ proof fn only_missing_pieces_are_doubted(slots: Slots, frame: Frame, arrivals: [
 }
 
 proof fn one_loss_per_group_is_repaired(frame: Frame, packets: [List<u8>], arrivals: [List<u8>]) {
-  spec is_missing = erec.still_missing(frame, erec.losses(arrivals, frame))
+  spec is_missing = erec.unrepaired(arrivals, frame)
 
   require packets.size == frame.packet_count()
   require every number, bytes in packets {
-    erec.losses(arrivals, frame)[number] == not arrivals.has(bytes)
+    erec.lost_packets(arrivals, frame)[number] == not arrivals.has(bytes)
   }
 
   claim if loses_one_per_group(packets, arrivals, frame.group_count()) {
     (arrivals.has(packets[0]) or arrivals.has(packets[frame.group_count()]))
       and is_missing[..frame.data_count()].count(missing => missing) == 0
-      and every slot in 0..frame.slot_count { not erec.has_missing_bit(frame, is_missing, slot) }
+      and every slot in 0..frame.slot_count { not erec.has_bit_in(frame, is_missing, slot) }
   }
 
   if not loses_one_per_group(packets, arrivals, frame.group_count()) { return }

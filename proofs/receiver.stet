@@ -28,7 +28,7 @@ spec fn are_gathered(
 
 // Whether the map has just the good packets' numbers, and their bytes.
 spec fn are_good_pieces(arrived: Map<Int, [u8]>, arrivals: [List<u8>], frame: Frame) -> Bool {
-  (every number, lost in losses(arrivals, frame) { lost == not arrived.has(number) })
+  (every number, lost in lost_packets(arrivals, frame) { lost == not arrived.has(number) })
     and every number, piece in arrived {
       every at, byte in piece { byte == good_byte(arrivals, frame, number, at) }
     }
@@ -75,10 +75,10 @@ proof fn same_bytes_give_good_parity(
   }
 }
 
-proof fn placed_pieces_show_disputes(placed: Pieces, arrivals: [List<u8>], frame: Frame) {
-  require are_placed(placed, losses(arrivals, frame), arrivals, frame)
+proof fn placed_pieces_show_disagreement(placed: Pieces, arrivals: [List<u8>], frame: Frame) {
+  require are_placed(placed, lost_packets(arrivals, frame), arrivals, frame)
   claim every number in 0..placed.count {
-    repair.is_disputed(placed, losses(arrivals, frame), frame.group_count(), number)
+    repair.group_disagrees(placed, lost_packets(arrivals, frame), frame.group_count(), number)
       == group_disagrees(arrivals, frame, number)
   }
 
@@ -96,7 +96,7 @@ proof fn placed_pieces_show_disputes(placed: Pieces, arrivals: [List<u8>], frame
 spec fn Sending.delivered(self, arrivals: [List<u8>], number: Int) -> Bool {
   opaque
 
-  losses(arrivals, @frame).get(number) == false and every at in 0..@frame.piece_size() {
+  lost_packets(arrivals, @frame).get(number) == false and every at in 0..@frame.piece_size() {
     good_byte(arrivals, @frame, number, at) == @pieces.byte(number, at)
   }
 }
@@ -115,7 +115,7 @@ spec fn Sending.delivered_rest(self, arrivals: [List<u8>], number: Int) -> Bool 
 spec fn Sending.led_to(self, frame: Frame, arrivals: [List<u8>]) -> Bool {
   opaque
 
-  @is_right() and @frame == frame and every number, lost in losses(arrivals, frame) {
+  @is_right() and @frame == frame and every number, lost in lost_packets(arrivals, frame) {
     lost or @delivered(arrivals, number) or @delivered_rest(arrivals, number)
   }
 }
@@ -143,7 +143,8 @@ proof fn wrong_pieces_are_alone(
   }
 }
 
-// If the rest of its group is as sent, a lost piece is rebuilt rightly and a wrong one is disputed.
+// If the rest of its group is as sent, a lost piece is rebuilt rightly and a wrong one makes the
+// group disagree.
 proof fn lone_error_shows(
   sending: Sending,
   arrivals: [List<u8>],
@@ -154,7 +155,7 @@ proof fn lone_error_shows(
   spec frame = sending.frame
   spec group_count = frame.group_count()
 
-  require sending.is_right(), are_placed(placed, losses(arrivals, frame), arrivals, frame)
+  require sending.is_right(), are_placed(placed, lost_packets(arrivals, frame), arrivals, frame)
   require 0 <= number < placed.count,
     0 <= at < placed.size,
     sending.delivered_rest(arrivals, number)
@@ -162,13 +163,13 @@ proof fn lone_error_shows(
   claim group_count > 0
     and placed.byte(number, at) ^ placed.parity(group_count, number % group_count, at, placed.count)
       == sending.pieces.byte(number, at)
-  claim losses(arrivals, frame)[number]
+  claim lost_packets(arrivals, frame)[number]
     or placed.byte(number, at) == sending.pieces.byte(number, at)
-    or repair.is_disputed(placed, losses(arrivals, frame), group_count, number)
+    or repair.group_disagrees(placed, lost_packets(arrivals, frame), group_count, number)
 
   prove every other in 0..placed.count {
     if sending.delivered(arrivals, other) {
-      not losses(arrivals, frame)[other]
+      not lost_packets(arrivals, frame)[other]
         and placed.byte(other, at) == sending.pieces.byte(other, at)
     }
   }
@@ -176,25 +177,25 @@ proof fn lone_error_shows(
   repair.lone_error_is_the_parity(placed, sending.pieces, group_count, number, at)
 }
 
-proof fn undoubted_pieces_are_as_sent(
+proof fn unlisted_pieces_are_as_sent(
   sending: Sending,
   arrivals: [List<u8>],
   placed: Pieces,
   repaired: Pieces,
 ) {
   spec frame = sending.frame
-  spec is_lost = losses(arrivals, frame)
-  spec is_doubted = doubts(arrivals, frame, still_missing(frame, is_lost))
+  spec is_lost = lost_packets(arrivals, frame)
+  spec is_listed = listed_pieces(arrivals, frame)
 
   require sending.led_to(frame, arrivals), are_placed(placed, is_lost, arrivals, frame)
   require repair.are_rebuilt_from(repaired, placed, is_lost, frame.group_count())
 
-  claim repair.match_outside(repaired, sending.pieces, is_doubted)
+  claim repair.match_outside(repaired, sending.pieces, is_listed)
 
-  placed_pieces_show_disputes(placed, arrivals, frame)
+  placed_pieces_show_disagreement(placed, arrivals, frame)
   prove every number in 0..placed.count {
     every at in 0..placed.size {
-      if not is_doubted[number] { repaired.byte(number, at) == sending.pieces.byte(number, at) }
+      if not is_listed[number] { repaired.byte(number, at) == sending.pieces.byte(number, at) }
     }
   } by {
     if not sending.delivered(arrivals, number) {
@@ -222,7 +223,7 @@ internal proof fn one_sending_never_disagrees(sending: Sending, arrivals: [List<
 
   prove every group in 0..frame.group_count() {
     every at in 0..frame.piece_size() {
-      if every other, lost in losses(arrivals, frame) {
+      if every other, lost in lost_packets(arrivals, frame) {
         not lost or other % frame.group_count() != group
       } {
         good_parity(arrivals, frame, group, at, frame.packet_count()) == 0
@@ -233,38 +234,38 @@ internal proof fn one_sending_never_disagrees(sending: Sending, arrivals: [List<
   }
 }
 
-proof fn missing_bit_counts(frame: Frame, is_missing: [Bool], slot: Int, at: Int) {
+proof fn listed_bit_counts(frame: Frame, is_listed: [Bool], slot: Int, at: Int) {
   require slot * frame.slot_size <= at < (slot + 1) * frame.slot_size
-  require is_missing.get(at / 8 / frame.piece_size()) == true
-  claim has_missing_bit(frame, is_missing, slot)
+  require is_listed.get(at / 8 / frame.piece_size()) == true
+  claim has_bit_in(frame, is_listed, slot)
 }
 
 // A slot has a bit in each piece from that of its first bit to that of its last, and in no other.
-proof fn slot_spans_its_pieces(frame: Frame, is_missing: [Bool], slot: Int, first: Int, last: Int) {
-  require slot >= 0, frame.slot_size > 0, 0 <= first <= last < is_missing.size
+proof fn slot_spans_its_pieces(frame: Frame, is_listed: [Bool], slot: Int, first: Int, last: Int) {
+  require slot >= 0, frame.slot_size > 0, 0 <= first <= last < is_listed.size
   require first == slot * frame.slot_size / 8 / frame.piece_size()
   require last == ((slot + 1) * frame.slot_size - 1) / 8 / frame.piece_size()
-  claim has_missing_bit(frame, is_missing, slot) == is_missing[first..last + 1].has(true)
+  claim has_bit_in(frame, is_listed, slot) == is_listed[first..last + 1].has(true)
 
   start = slot * frame.slot_size
   prove every at in start..start + frame.slot_size { first <= at / 8 / frame.piece_size() <= last }
-  if is_missing[first..last + 1].find(true) is some(found) {
+  if is_listed[first..last + 1].find(true) is some(found) {
     at = max(start, 8 * frame.piece_size() * (first + found))
-    missing_bit_counts(frame, is_missing, slot, at)
+    listed_bit_counts(frame, is_listed, slot, at)
   }
 }
 
 proof fn unlisted_slots_are_as_sent(
   sending: Sending,
   pieces: Pieces,
-  is_missing: [Bool],
+  is_listed: [Bool],
   slots: Slots,
   slot: Int,
 ) {
-  require sending.is_right(), repair.match_outside(pieces, sending.pieces, is_missing)
+  require sending.is_right(), repair.match_outside(pieces, sending.pieces, is_listed)
   require slots.count == sending.slots.count, slots.slot_size == sending.slots.slot_size
   require slots.digits().is_prefix_of(digits_of_bytes(pieces.bytes))
-  require 0 <= slot < slots.count, not has_missing_bit(sending.frame, is_missing, slot)
+  require 0 <= slot < slots.count, not has_bit_in(sending.frame, is_listed, slot)
   claim slots.slot_digits(slot) == sending.slots.slot_digits(slot)
 
   prove every at in slot * slots.slot_size..(slot + 1) * slots.slot_size {
