@@ -15,7 +15,7 @@ import ./layout { Layout, skipping, turn_after }
 import ./offsets { Visit }
 import ./packet { Frame, FrameNumber, GroupSize, Packet, PacketSize, U24 }
 import ./pieces { Pieces, byte_is_in_a_piece }
-import ./repair
+import ./repair { Tally }
 
 pub type Bits = bit_string.Bits
 pub type Reader = bit_string.Reader

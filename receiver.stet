@@ -163,23 +163,26 @@ fn assemble(
 
   prove is_lost == lost_packets(arrivals, frame)
   spec placed = pieces
-  findings = repair.rebuild(edit pieces, edit is_lost, frame.group_count())
+  tally = Tally.of(pieces, is_lost, frame.group_count())
+  disagreements = repair.check_groups(tally)
+  var rebuilt = repair.rebuild(edit pieces, edit is_lost, tally)
   spec is_missing = is_lost
   prove is_missing == unrepaired(arrivals, frame)
 
   // A scratched piece may be wrong, and so may a piece that's rebuilt from it. Nor can it make a
   // group disagree. So the list has to be made before salvage.
   is_listed =
-    List.filled_by(is_lost.size, number => is_lost[number] or findings.group_disagrees(number))
+    List.filled_by(is_lost.size, number => is_lost[number] or disagreements.include(number))
   proof placed_pieces_show_disagreement(placed, arrivals, frame)
   prove is_listed == listed_pieces(arrivals, frame)
   damaged = damaged_slots(frame, is_listed)
   spec repaired = pieces
-  var rebuilt = findings.rebuilt, salvaged = 0
+  var salvaged = 0
   if salvage {
     salvaged = take_scratched(edit pieces, edit is_lost, frame, arrivals)
     prove is_lost == unsalvaged(arrivals, frame, is_missing)
-    rebuilt += repair.rebuild(edit pieces, edit is_lost, frame.group_count()).rebuilt
+    new_tally = Tally.of(pieces, is_lost, frame.group_count())
+    rebuilt += repair.rebuild(edit pieces, edit is_lost, new_tally)
     prove is_lost == still_missing(frame, unsalvaged(arrivals, frame, is_missing))
   }
 

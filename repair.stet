@@ -24,24 +24,31 @@ pub spec fn match_outside(pieces: Pieces, others: Pieces, may_differ: [Bool]) ->
     }
 }
 
-// Whether a piece is a data piece, and the only lost piece of its group.
-pub spec fn can_rebuild(is_lost: [Bool], group_count: Int, index: Int) -> Bool {
+// Whether a piece is a data piece, and the only missing piece of its group.
+pub spec fn can_rebuild(is_missing: [Bool], group_count: Int, index: Int) -> Bool {
   opaque
 
   group_count > 0
-    and 0 <= index < is_lost.size - group_count
-    and is_lost[index]
-    and every other, lost in is_lost {
-      if lost and other % group_count == index % group_count { other == index }
+    and 0 <= index < is_missing.size - group_count
+    and is_missing[index]
+    and every other, missing in is_missing {
+      if missing and other % group_count == index % group_count { other == index }
     }
 }
 
-// Whether a piece's group has lost nothing, and yet its exclusive-or isn't zero.
-pub spec fn group_disagrees(pieces: Pieces, is_lost: [Bool], group_count: Int, index: Int) -> Bool {
+// Whether a piece's group is missing nothing, and yet its exclusive-or isn't zero.
+pub spec fn group_disagrees(
+  pieces: Pieces,
+  is_missing: [Bool],
+  group_count: Int,
+  index: Int,
+) -> Bool {
   opaque
 
   group_count > 0
-    and (every other, lost in is_lost { not lost or other % group_count != index % group_count })
+    and (every other, missing in is_missing {
+      not missing or other % group_count != index % group_count
+    })
     and any at in 0..pieces.size {
       pieces.parity(group_count, index % group_count, at, pieces.count) != 0
     }
@@ -52,13 +59,13 @@ pub spec fn group_disagrees(pieces: Pieces, is_lost: [Bool], group_count: Int, i
 pub spec fn are_rebuilt_from(
   pieces: Pieces,
   given: Pieces,
-  is_lost: [Bool],
+  is_missing: [Bool],
   group_count: Int,
 ) -> Bool {
   pieces.count == given.count and pieces.size == given.size and every index in 0..given.count {
     every at in 0..given.size {
       pieces.byte(index, at)
-        == if group_count > 0 and can_rebuild(is_lost, group_count, index) {
+        == if group_count > 0 and can_rebuild(is_missing, group_count, index) {
           given.byte(index, at) ^ given.parity(group_count, index % group_count, at, given.count)
         } else {
           given.byte(index, at)
@@ -93,88 +100,135 @@ pub fn add_repairs(edit pieces: Pieces, group_count: Size) {
   proof repairs_balance_groups(old pieces, pieces, group_count)
 }
 
-// How many pieces were rebuilt, and for each group, whether it disagrees.
-pub data Findings { rebuilt: Size, disagrees: List<Bool> }
+// For each group, how many of its pieces are missing, and the exclusive-or of them all. Checking
+// and rebuilding both need these, and they take a pass over every byte, so the two share one tally.
+pub type Tally { missing_counts: List<Int>, parities: Pieces }
+  claim @missing_counts.size == @parities.count
 
-// Nothing shows which piece of a group that disagrees is wrong, so this is true for all of them.
-pub fn Findings.group_disagrees(self, index: Size) -> Bool {
-  not @disagrees.is_empty() and @disagrees[index % @disagrees.size]
+pub fn Tally.group_count(self) -> Size { @parities.count }
+
+pub spec fn Tally.is_of(self, pieces: Pieces, is_missing: [Bool]) -> Bool {
+  @group_count() <= pieces.count
+    and is_missing.size == pieces.count
+    and @parities.size == pieces.size
+    and every group in 0..@group_count() {
+      @missing_counts[group] == missing_before(is_missing, @group_count(), group, pieces.count)
+        and every at in 0..pieces.size {
+          @parities.byte(group, at) == pieces.parity(@group_count(), group, at, pieces.count)
+        }
+    }
 }
 
-// Rebuilds each data piece that's the only lost piece of its group, and checks each group that has
-// lost none. Lost pieces have to be zeros.
-pub fn rebuild(edit pieces: Pieces, edit is_lost: List<Bool>, group_count: Size) -> Findings {
-  require group_count <= pieces.count, is_lost.size == pieces.count
-  claim pieces.count == old pieces.count and pieces.size == old pieces.size
-  claim is_lost.size == pieces.count
-  claim every index, lost in is_lost {
-    lost == ((old is_lost)[index] and not can_rebuild(old is_lost, group_count, index))
-  }
-
-  claim result.rebuilt == range_list(0, pieces.count - group_count)
-    .count(index => can_rebuild(old is_lost, group_count, index))
-
-  claim every index in 0..pieces.count {
-    result.group_disagrees(index) == group_disagrees(old pieces, old is_lost, group_count, index)
-  }
-
-  claim match_outside(pieces, old pieces, old is_lost)
-  claim are_rebuilt_from(pieces, old pieces, old is_lost, group_count)
+pub fn Tally.of(pieces: Pieces, is_missing: [Bool], group_count: Size) -> Tally {
+  require group_count <= pieces.count, is_missing.size == pieces.count
+  claim result.group_count() == group_count and result.is_of(pieces, is_missing)
   claim never panics
 
-  if group_count == 0 { return Findings { rebuilt: 0, disagrees: [] } }
-  loss_counts = count_losses(is_lost, group_count)
-  parities = pieces.parities(group_count)
+  if group_count == 0 {
+    return Tally { missing_counts: [], parities: Pieces.zeros(0, pieces.size) }
+  }
+
+  Tally {
+    missing_counts: count_missing(is_missing, group_count),
+    parities: pieces.parities(group_count),
+  }
+}
+
+// Returns how many pieces each group is missing.
+fn count_missing(is_missing: [Bool], group_count: Size) -> List<Int> {
+  require group_count > 0
+  claim result.size == group_count
+  claim every group, count in result {
+    count == missing_before(is_missing, group_count, group, is_missing.size)
+  }
+
+  claim never panics
+
+  var counts = List.filled(group_count, 0)
+  for index, missing in is_missing {
+    if missing { counts[index % group_count] += 1 }
+  }
+
+  counts
+}
+
+// For each group, whether it disagrees.
+pub data Disagreements { by_group: List<Bool> }
+
+// Whether a piece is in a group that disagrees. Nothing shows which of that group's pieces is
+// wrong.
+pub fn Disagreements.include(self, index: Size) -> Bool {
+  not @by_group.is_empty() and @by_group[index % @by_group.size]
+}
+
+// Checks each group that's missing nothing against its repair piece.
+pub fn check_groups(tally: Tally) -> Disagreements {
+  claim every pieces: Pieces {
+    every is_missing: List<Bool> {
+      every index in 0..pieces.count {
+        if tally.is_of(pieces, is_missing) {
+          result.include(index) == group_disagrees(pieces, is_missing, tally.group_count(), index)
+        }
+      }
+    }
+  }
+
+  claim never panics
+
+  by_group = List.filled_by(tally.group_count(), group => {
+    tally.missing_counts[group] == 0 and tally.parities.piece(group).any(byte => byte != 0)
+  })
+
+  Disagreements { by_group }
+}
+
+// Rebuilds each data piece that's the only missing piece of its group, and returns how many that
+// was. Missing pieces have to be zeros. It takes the tally, which is then out of date.
+pub fn rebuild(edit pieces: Pieces, edit is_missing: List<Bool>, take tally: Tally) -> Size {
+  spec group_count = (old tally).group_count()
+
+  proved require tally.is_of(pieces, is_missing)
+  claim pieces.count == old pieces.count and pieces.size == old pieces.size
+  claim is_missing.size == pieces.count
+  claim every index, missing in is_missing {
+    missing == ((old is_missing)[index] and not can_rebuild(old is_missing, group_count, index))
+  }
+
+  claim result == range_list(0, pieces.count - group_count)
+    .count(index => can_rebuild(old is_missing, group_count, index))
+
+  claim match_outside(pieces, old pieces, old is_missing)
+  claim are_rebuilt_from(pieces, old pieces, old is_missing, group_count)
+  claim never panics
+
+  if tally.group_count() == 0 { return 0 }
   var rebuilt = 0
-  for index in 0..pieces.count - group_count {
-    invariant every other, lost in is_lost {
-      lost
-        == ((old is_lost)[other]
-          and not (other < index and can_rebuild(old is_lost, group_count, other)))
+  for index in 0..pieces.count - tally.group_count() {
+    invariant every other, missing in is_missing {
+      missing
+        == ((old is_missing)[other]
+          and not (other < index and can_rebuild(old is_missing, group_count, other)))
     }
 
     invariant every other in 0..pieces.count {
       every at in 0..pieces.size {
         pieces.byte(other, at)
-          == if other < index and can_rebuild(old is_lost, group_count, other) {
-            (old pieces).byte(other, at) ^ parities.byte(other % group_count, at)
+          == if other < index and can_rebuild(old is_missing, group_count, other) {
+            (old pieces).byte(other, at) ^ tally.parities.byte(other % group_count, at)
           } else {
             (old pieces).byte(other, at)
           }
       }
     }
 
-    proof lone_loss_can_be_rebuilt(old is_lost, group_count, index)
-    group = index % group_count
-    if is_lost[index] and loss_counts[group] == 1 {
-      pieces.mix_in(index, parities.piece(group))
-      is_lost[index] = false
+    proof lone_missing_piece_can_be_rebuilt(old is_missing, group_count, index)
+    group = index % tally.group_count()
+    if is_missing[index] and tally.missing_counts[group] == 1 {
+      pieces.mix_in(index, tally.parities.piece(group))
+      is_missing[index] = false
       rebuilt += 1
     }
   }
 
-  disagrees = List.filled_by(
-    group_count,
-    group => loss_counts[group] == 0 and parities.piece(group).any(byte => byte != 0),
-  )
-
-  Findings { rebuilt, disagrees }
-}
-
-// Returns how many pieces each group has lost.
-fn count_losses(is_lost: [Bool], group_count: Size) -> List<Int> {
-  require group_count > 0
-  claim result.size == group_count
-  claim every group, count in result {
-    count == losses_before(is_lost, group_count, group, is_lost.size)
-  }
-
-  claim never panics
-
-  var loss_counts = List.filled(group_count, 0)
-  for index, lost in is_lost {
-    if lost { loss_counts[index % group_count] += 1 }
-  }
-
-  loss_counts
+  rebuilt
 }

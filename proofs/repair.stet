@@ -1,4 +1,4 @@
-// Why the repair pieces balance their groups, and why that gives a lost piece back.
+// Why the repair pieces balance their groups, and why that gives a missing piece back.
 part of repair
 
 // Pieces that are fewer than `group_count` apart are in different groups.
@@ -85,38 +85,38 @@ proof fn repairs_balance_groups(bare: Pieces, pieces: Pieces, group_count: Int) 
   }
 }
 
-// How many of a group's pieces before `end` are lost.
-spec fn losses_before(is_lost: [Bool], group_count: Int, group: Int, end: Int) -> Int {
-  require group_count > 0, 0 <= end <= is_lost.size
+// How many of a group's pieces before `end` are missing.
+spec fn missing_before(is_missing: [Bool], group_count: Int, group: Int, end: Int) -> Int {
+  require group_count > 0, 0 <= end <= is_missing.size
   claim 0 <= result <= end
   claim (result == 0)
-    == every index in 0..end { not is_lost[index] or index % group_count != group }
+    == every index in 0..end { not is_missing[index] or index % group_count != group }
 
   if end == 0 { return 0 }
-  losses_before(is_lost, group_count, group, end - 1)
-    + Int(is_lost[end - 1] and (end - 1) % group_count == group)
+  missing_before(is_missing, group_count, group, end - 1)
+    + Int(is_missing[end - 1] and (end - 1) % group_count == group)
 }
 
-proof fn one_loss_means_no_other(is_lost: [Bool], group_count: Int, index: Int, end: Int) {
-  require group_count > 0, 0 <= index < end <= is_lost.size, is_lost[index]
-  claim (losses_before(is_lost, group_count, index % group_count, end) == 1)
+proof fn one_missing_means_no_other(is_missing: [Bool], group_count: Int, index: Int, end: Int) {
+  require group_count > 0, 0 <= index < end <= is_missing.size, is_missing[index]
+  claim (missing_before(is_missing, group_count, index % group_count, end) == 1)
     == every other in 0..end {
-      if is_lost[other] and other % group_count == index % group_count { other == index }
+      if is_missing[other] and other % group_count == index % group_count { other == index }
     }
 
   if index < end - 1 {
-    one_loss_means_no_other(is_lost, group_count, index, end - 1)
+    one_missing_means_no_other(is_missing, group_count, index, end - 1)
   }
 }
 
-proof fn lone_loss_can_be_rebuilt(is_lost: [Bool], group_count: Int, index: Int) {
-  require group_count > 0, 0 <= index < is_lost.size - group_count
-  claim can_rebuild(is_lost, group_count, index)
-    == (is_lost[index]
-      and losses_before(is_lost, group_count, index % group_count, is_lost.size) == 1)
+proof fn lone_missing_piece_can_be_rebuilt(is_missing: [Bool], group_count: Int, index: Int) {
+  require group_count > 0, 0 <= index < is_missing.size - group_count
+  claim can_rebuild(is_missing, group_count, index)
+    == (is_missing[index]
+      and missing_before(is_missing, group_count, index % group_count, is_missing.size) == 1)
 
-  if is_lost[index] {
-    one_loss_means_no_other(is_lost, group_count, index, is_lost.size)
+  if is_missing[index] {
+    one_missing_means_no_other(is_missing, group_count, index, is_missing.size)
   }
 }
 
