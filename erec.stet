@@ -7,7 +7,7 @@
 
 pub module
 
-part encoder, decoder, sender, receiver, promises, packet_promises
+part encoder, decoder, sender, receiver, assembly, promises, packet_promises
 part proofs/encoder, proofs/decoder, proofs/transfer, proofs/blame, proofs/receiver
 
 import ./bit_string { digits_of_bytes }

@@ -135,139 +135,3 @@ fn gather(arrivals: [List<u8>], frame_number: Int) -> Gathered fails ReceiveErro
 
   Gathered { frame: agreed else fail :no_packets, arrived }
 }
-
-fn assemble(
-  frame: Frame,
-  arrived: Map<Int, [u8]>,
-  arrivals: [List<u8>],
-  salvage: Bool,
-) -> Received {
-  proved require fit_frame(arrived, frame), are_good_pieces(arrived, arrivals, frame)
-  claim result.reports(frame, arrivals, salvage)
-  claim are_ascending_below(result.damaged, frame.slot_count)
-  claim every sending: Sending {
-    if sending.led_to(frame, arrivals) { result.slots.match_outside(sending.slots, result.damaged) }
-  }
-
-  claim never panics
-
-  var pieces = Pieces.zeros(frame.packet_count(), frame.piece_size())
-  var is_lost = List.filled(frame.packet_count(), true)
-  for number, piece in arrived {
-    invariant every index, lost in is_lost { lost == (_rest.has(index) or not arrived.has(index)) }
-    invariant are_placed(pieces, is_lost, arrivals, frame)
-
-    pieces.mix_in(number, piece)
-    is_lost[number] = false
-  }
-
-  prove is_lost == lost_packets(arrivals, frame)
-  spec placed = pieces
-  tally = Tally.of(pieces, is_lost, frame.group_count())
-  disagreements = repair.check_groups(tally)
-  var rebuilt = repair.rebuild(edit pieces, edit is_lost, tally)
-  spec is_missing = is_lost
-  prove is_missing == unrepaired(arrivals, frame)
-
-  // A scratched piece may be wrong, and so may a piece that's rebuilt from it. Nor can it make a
-  // group disagree. So the list has to be made before salvage.
-  is_listed =
-    List.filled_by(is_lost.size, number => is_lost[number] or disagreements.include(number))
-  proof placed_pieces_show_disagreement(placed, arrivals, frame)
-  prove is_listed == listed_pieces(arrivals, frame)
-  damaged = damaged_slots(frame, is_listed)
-  spec repaired = pieces
-  var salvaged = 0
-  if salvage {
-    salvaged = take_scratched(edit pieces, edit is_lost, frame, arrivals)
-    prove is_lost == unsalvaged(arrivals, frame, is_missing)
-    new_tally = Tally.of(pieces, is_lost, frame.group_count())
-    rebuilt += repair.rebuild(edit pieces, edit is_lost, new_tally)
-    prove is_lost == still_missing(frame, unsalvaged(arrivals, frame, is_missing))
-  }
-
-  prove every sending: Sending {
-    if sending.led_to(frame, arrivals) { repair.match_outside(pieces, sending.pieces, is_listed) }
-  } by {
-    unlisted_pieces_are_as_sent(sending, arrivals, placed, repaired)
-  }
-
-  bytes = pieces.bytes[..frame.byte_count()]
-  slots = Slots.of_bytes(bytes, frame.slot_count, frame.slot_size) catch _ {
-    panic("the bytes were just measured")
-  }
-
-  prove every sending: Sending {
-    every slot in 0..slots.count {
-      if sending.led_to(frame, arrivals) and not damaged.has(slot) {
-        slots.slot_digits(slot) == sending.slots.slot_digits(slot)
-      }
-    }
-  } by {
-    unlisted_slots_are_as_sent(sending, pieces, is_listed, slots, slot)
-  }
-
-  missing = is_lost[..frame.data_count()].count(lost => lost)
-  Received { slots, damaged, rebuilt, missing, salvaged }
-}
-
-// Takes each lost piece from the first scratched packet with its number, and returns how many data
-// pieces that was. Lost pieces have to be zeros.
-fn take_scratched(
-  edit pieces: Pieces,
-  edit is_lost: List<Bool>,
-  frame: Frame,
-  arrivals: [List<u8>],
-) -> Size {
-  proved require pieces.count == frame.packet_count(), pieces.size == frame.piece_size()
-  proved require is_lost.size == pieces.count
-  claim is_lost.size == (old is_lost).size
-  claim every number, lost in is_lost {
-    lost == ((old is_lost)[number] and not has_scratched(arrivals, frame, number))
-  }
-
-  claim result == missing_count(frame, old is_lost) - missing_count(frame, is_lost)
-  claim repair.match_outside(pieces, old pieces, old is_lost)
-  claim never panics
-
-  var salvaged = 0
-  for done, bytes in arrivals {
-    invariant every number, lost in is_lost {
-      lost == ((old is_lost)[number] and not has_scratched(arrivals[..done], frame, number))
-    }
-
-    invariant salvaged == missing_count(frame, old is_lost) - missing_count(frame, is_lost)
-    invariant repair.match_outside(pieces, old pieces, old is_lost)
-
-    Packet { number, piece, .. } = Packet.parse_scratched(bytes, frame) else continue
-    if not is_lost[number] { continue }
-    pieces.mix_in(number, piece)
-    is_lost[number] = false
-    if number < frame.data_count() { salvaged += 1 }
-  }
-
-  salvaged
-}
-
-// Returns the slots that have a bit in a listed piece. Neighbors share at most one piece, so the
-// work is linear in the slots and the pieces.
-fn damaged_slots(frame: Frame, is_listed: [Bool]) -> List<Int> {
-  proved require is_listed.size == frame.packet_count()
-  claim are_ascending_below(result, frame.slot_count)
-  claim every slot in 0..frame.slot_count { result.has(slot) == has_bit_in(frame, is_listed, slot) }
-
-  claim never panics
-
-  if frame.slot_size == 0 { return [] }
-  var damaged = List<Int>()
-  for slot in 0..frame.slot_count {
-    invariant are_ascending_below(damaged, slot)
-
-    first = frame.piece_of_bit(slot * frame.slot_size)
-    last = frame.piece_of_bit((slot + 1) * frame.slot_size - 1)
-    proof slot_spans_its_pieces(frame, is_listed, slot, first, last)
-    if is_listed[first..last + 1].has(true) { damaged.push(slot) }
-  }
-
-  damaged
-}

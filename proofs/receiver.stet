@@ -39,15 +39,27 @@ proof fn gathered_pieces_are_good(arrivals: [List<u8>], frame: Frame, arrived: M
   claim are_good_pieces(arrived, arrivals, frame)
 }
 
-// Whether these are the good packets' pieces, with zeros in place of the lost ones.
-spec fn are_placed(pieces: Pieces, is_lost: [Bool], arrivals: [List<u8>], frame: Frame) -> Bool {
+spec fn Assembly.fits(self, frame: Frame) -> Bool {
+  @pieces.count == frame.packet_count()
+    and @pieces.size == frame.piece_size()
+    and @is_missing.size == @pieces.count
+    and @is_listed.size == @pieces.count
+}
+
+// Whether every piece that isn't listed is the one that was sent.
+spec fn Assembly.is_true_to(self, sending: Sending) -> Bool {
+  repair.match_outside(@pieces, sending.pieces, @is_listed)
+}
+
+// Whether these are the good packets' pieces, with zeros in place of the missing ones.
+spec fn are_placed(pieces: Pieces, is_missing: [Bool], arrivals: [List<u8>], frame: Frame) -> Bool {
   pieces.count == frame.packet_count()
     and pieces.size == frame.piece_size()
-    and is_lost.size == pieces.count
+    and is_missing.size == pieces.count
     and every number in 0..pieces.count {
       every at in 0..pieces.size {
         pieces.byte(number, at)
-          == if is_lost[number] { 0 } else { good_byte(arrivals, frame, number, at) }
+          == if is_missing[number] { 0 } else { good_byte(arrivals, frame, number, at) }
       }
     }
 }
@@ -255,23 +267,26 @@ proof fn slot_spans_its_pieces(frame: Frame, is_listed: [Bool], slot: Int, first
   }
 }
 
-proof fn unlisted_slots_are_as_sent(
-  sending: Sending,
-  pieces: Pieces,
-  is_listed: [Bool],
-  slots: Slots,
-  slot: Int,
-) {
-  require sending.is_right(), repair.match_outside(pieces, sending.pieces, is_listed)
-  require slots.count == sending.slots.count, slots.slot_size == sending.slots.slot_size
-  require slots.digits().is_prefix_of(digits_of_bytes(pieces.bytes))
-  require 0 <= slot < slots.count, not has_bit_in(sending.frame, is_listed, slot)
-  claim slots.slot_digits(slot) == sending.slots.slot_digits(slot)
+proof fn unlisted_slots_are_as_sent(sending: Sending, assembly: Assembly, received: Received) {
+  spec slots = received.slots
 
-  prove every at in slot * slots.slot_size..(slot + 1) * slots.slot_size {
-    slots.digits()[at] == sending.slots.digits()[at]
+  require sending.is_right(), assembly.is_true_to(sending)
+  require slots.count == sending.slots.count, slots.slot_size == sending.slots.slot_size
+  require slots.digits().is_prefix_of(digits_of_bytes(assembly.pieces.bytes))
+  require every slot in 0..slots.count {
+    received.damaged.has(slot) == has_bit_in(sending.frame, assembly.is_listed, slot)
+  }
+
+  claim slots.match_outside(sending.slots, received.damaged)
+
+  prove every slot in 0..slots.count {
+    if not received.damaged.has(slot) { slots.slot_digits(slot) == sending.slots.slot_digits(slot) }
   } by {
-    byte_is_in_a_piece(pieces, at / 8)
-    byte_is_in_a_piece(sending.pieces, at / 8)
+    prove every at in slot * slots.slot_size..(slot + 1) * slots.slot_size {
+      slots.digits()[at] == sending.slots.digits()[at]
+    } by {
+      byte_is_in_a_piece(assembly.pieces, at / 8)
+      byte_is_in_a_piece(sending.pieces, at / 8)
+    }
   }
 }
