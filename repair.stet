@@ -103,7 +103,7 @@ pub fn add_repairs(edit pieces: Pieces, group_count: Size) {
 // For each group, how many of its pieces are missing, and the exclusive-or of them all. Checking
 // and rebuilding both need these, and they take a pass over every byte, so the two share one tally.
 pub type Tally { missing_counts: List<Int>, parities: Pieces }
-  claim @missing_counts.size == @parities.count
+  where missing_counts.size == parities.count
 
 pub fn Tally.group_count(self) -> Size { @parities.count }
 
@@ -187,6 +187,8 @@ pub fn check_groups(tally: Tally) -> Disagreements {
 pub fn rebuild(edit pieces: Pieces, edit is_missing: List<Bool>, take tally: Tally) -> Size {
   spec group_count = (old tally).group_count()
 
+  // `is_of` implies these sizes, but stating them keeps guards out of the loop.
+  require is_missing.size == pieces.count, tally.parities.size == pieces.size
   proved require tally.is_of(pieces, is_missing)
   claim pieces.count == old pieces.count and pieces.size == old pieces.size
   claim is_missing.size == pieces.count
