@@ -1,5 +1,10 @@
 // The words that the claims of `send` and `receive` are written in. None of this is compiled.
+//
+// A packet is lost if no good copy of it arrived. Its piece is then missing, until it's rebuilt or
+// salvaged.
 part of erec
+
+// ## What was sent
 
 // Some slots, the frame that they were sent as, and all of its pieces.
 internal spec data Sending { slots: Slots, frame: Frame, pieces: Pieces }
@@ -19,6 +24,7 @@ internal spec fn Sending.is_right(self) -> Bool {
     }
 }
 
+// Whether this is one of its packets.
 internal spec fn Sending.has(self, given: Packet) -> Bool {
   given.frame == @frame and every at, byte in given.piece { byte == @pieces.byte(given.number, at) }
 }
@@ -30,11 +36,36 @@ internal spec fn Sending.gave(self, packets: [List<u8>]) -> Bool {
   }
 }
 
-// Whether the list has only slots that exist, in ascending order and once each.
-internal spec fn are_ascending_below(slots: [Int], count: Int) -> Bool {
-  (every slot in slots { 0 <= slot < count })
-    and every at in 1..slots.size { slots[at - 1] < slots[at] }
+// Whether every arrival is one of its packets, a bad packet or another frame's, except that a good
+// packet may hold a wrong piece if the rest of its group came as sent.
+internal spec fn Sending.exposes_wrong_pieces(
+  self,
+  arrivals: [List<u8>],
+  frame_number: Int,
+) -> Bool {
+  opaque
+
+  @is_right() and every bytes in arrivals {
+    if kept(bytes, frame_number) is some(given) {
+      @has(given) or (given.frame == @frame and @has_rest_of_group(arrivals, given.number))
+    }
+  }
 }
+
+// Whether repair is on, and every other packet of this one's group arrived as it was sent.
+internal spec fn Sending.has_rest_of_group(self, arrivals: [List<u8>], number: Int) -> Bool {
+  opaque
+
+  @frame.group_count() > 0 and every other in 0..@frame.packet_count() {
+    if other != number and other % @frame.group_count() == number % @frame.group_count() {
+      any bytes in arrivals {
+        kept(bytes, @frame.number) is some(given) and given.number == other and @has(given)
+      }
+    }
+  }
+}
+
+// ## When receiving fails
 
 // The packet, unless it's bad or another frame's.
 internal spec fn kept(bytes: List<u8>, frame_number: Int) -> Packet? {
@@ -68,6 +99,15 @@ internal spec fn has_conflict(arrivals: [List<u8>], frame_number: Int) -> Bool {
   }
 }
 
+// ## Loss and repair
+
+// Whether a good packet arrived with this number.
+internal spec fn has_number(arrivals: [List<u8>], frame_number: Int, number: Int) -> Bool {
+  any bytes in arrivals {
+    kept(bytes, frame_number) is some(given) and given.number == number
+  }
+}
+
 // For each of a frame's packets, whether no good copy of it arrived.
 internal spec fn lost_packets(arrivals: [List<u8>], frame: Frame) -> [Bool] {
   opaque
@@ -78,29 +118,28 @@ internal spec fn lost_packets(arrivals: [List<u8>], frame: Frame) -> [Bool] {
   range_list(0, frame.packet_count()).map(number => not has_number(arrivals, frame.number, number))
 }
 
-internal spec fn has_number(arrivals: [List<u8>], frame_number: Int, number: Int) -> Bool {
-  any bytes in arrivals {
-    kept(bytes, frame_number) is some(given) and given.number == number
-  }
-}
-
-// For each of a frame's pieces, whether it's lost and can't be rebuilt.
-internal spec fn still_missing(frame: Frame, is_lost: [Bool]) -> [Bool] {
+// For each of a frame's pieces, whether it was missing and can't be rebuilt.
+internal spec fn still_missing(frame: Frame, was_missing: [Bool]) -> [Bool] {
   opaque
 
-  claim result.size == is_lost.size
+  claim result.size == was_missing.size
   claim every number, missing in result {
-    missing == (is_lost[number] and not repair.can_rebuild(is_lost, frame.group_count(), number))
+    missing
+      == (was_missing[number] and not repair.can_rebuild(was_missing, frame.group_count(), number))
   }
 
-  range_list(0, is_lost.size)
-    .map(number => is_lost[number] and not repair.can_rebuild(is_lost, frame.group_count(), number))
+  range_list(0, was_missing.size).map(
+    number => was_missing[number]
+      and not repair.can_rebuild(was_missing, frame.group_count(), number)
+  )
 }
 
 // For each of a frame's pieces, whether the good packets neither hold nor rebuild it.
 internal spec fn unrepaired(arrivals: [List<u8>], frame: Frame) -> [Bool] {
   still_missing(frame, lost_packets(arrivals, frame))
 }
+
+// ## Groups that disagree
 
 // One byte of the piece in a good packet with this number, or 0 if none arrived. Unless there's a
 // conflict, they all have the same piece.
@@ -143,6 +182,27 @@ internal spec fn group_disagrees(arrivals: [List<u8>], frame: Frame, number: Int
     }
 }
 
+// ## Salvage
+
+internal spec fn has_scratched(arrivals: [List<u8>], frame: Frame, number: Int) -> Bool {
+  any bytes in arrivals { frame.is_scratched(number, bytes) }
+}
+
+// For each of a frame's pieces, whether it's missing and no scratched packet shows its number.
+internal spec fn unsalvaged(arrivals: [List<u8>], frame: Frame, is_missing: [Bool]) -> [Bool] {
+  opaque
+
+  claim result.size == is_missing.size
+  claim every number, missing in result {
+    missing == (is_missing[number] and not has_scratched(arrivals, frame, number))
+  }
+
+  range_list(0, is_missing.size)
+    .map(number => is_missing[number] and not has_scratched(arrivals, frame, number))
+}
+
+// ## What receiving reports
+
 // For each of a frame's pieces, whether its slots are listed as damaged. They are if the good
 // packets neither hold nor rebuild it, or if its group disagrees.
 internal spec fn listed_pieces(arrivals: [List<u8>], frame: Frame) -> [Bool] {
@@ -166,26 +226,15 @@ internal spec fn has_bit_in(frame: Frame, is_marked: [Bool], slot: Int) -> Bool 
   }
 }
 
-// For each of a frame's pieces, whether it's missing and no scratched packet shows its number.
-internal spec fn unsalvaged(arrivals: [List<u8>], frame: Frame, is_missing: [Bool]) -> [Bool] {
-  opaque
-
-  claim result.size == is_missing.size
-  claim every number, missing in result {
-    missing == (is_missing[number] and not has_scratched(arrivals, frame, number))
-  }
-
-  range_list(0, is_missing.size)
-    .map(number => is_missing[number] and not has_scratched(arrivals, frame, number))
+// Whether the list has only slots that exist, in ascending order and once each.
+internal spec fn are_ascending_below(slots: [Int], count: Int) -> Bool {
+  (every slot in slots { 0 <= slot < count })
+    and every at in 1..slots.size { slots[at - 1] < slots[at] }
 }
 
-internal spec fn has_scratched(arrivals: [List<u8>], frame: Frame, number: Int) -> Bool {
-  any bytes in arrivals { frame.is_scratched(number, bytes) }
-}
-
-internal spec fn rebuildable_count(frame: Frame, is_lost: [Bool]) -> Int {
+internal spec fn rebuildable_count(frame: Frame, is_missing: [Bool]) -> Int {
   range_list(0, frame.data_count())
-    .count(number => repair.can_rebuild(is_lost, frame.group_count(), number))
+    .count(number => repair.can_rebuild(is_missing, frame.group_count(), number))
 }
 
 internal spec fn missing_count(frame: Frame, is_missing: [Bool]) -> Int {
@@ -214,33 +263,4 @@ internal spec fn Received.reports(self, frame: Frame, arrivals: [List<u8>], salv
         and @missing == missing_count(frame, is_missing)
         and @salvaged == 0
     }
-}
-
-// Whether every arrival is one of its packets, a bad packet or another frame's, except that a good
-// packet may hold a wrong piece if the rest of its group came as sent.
-internal spec fn Sending.exposes_wrong_pieces(
-  self,
-  arrivals: [List<u8>],
-  frame_number: Int,
-) -> Bool {
-  opaque
-
-  @is_right() and every bytes in arrivals {
-    if kept(bytes, frame_number) is some(given) {
-      @has(given) or (given.frame == @frame and @has_rest_of_group(arrivals, given.number))
-    }
-  }
-}
-
-// Whether repair is on, and every other packet of this one's group arrived as it was sent.
-internal spec fn Sending.has_rest_of_group(self, arrivals: [List<u8>], number: Int) -> Bool {
-  opaque
-
-  @frame.group_count() > 0 and every other in 0..@frame.packet_count() {
-    if other != number and other % @frame.group_count() == number % @frame.group_count() {
-      any bytes in arrivals {
-        kept(bytes, @frame.number) is some(given) and given.number == other and @has(given)
-      }
-    }
-  }
 }

@@ -7,6 +7,8 @@ import ./erec { Bits, Item, ReadError, Reader, ReceiveError, Received, Sending, 
 import ./packet { Frame }
 import ./pieces { Pieces }
 
+// ## Bits, slots and readers
+
 pub proof fn bits_survive_as_bytes(bits: Bits) {
   claim Bits.of_bytes(bits.to_bytes(), bits.size) == bits
 
@@ -24,16 +26,6 @@ pub proof fn slots_survive_as_bytes(slots: Slots) {
   )
 }
 
-// The claims of `encode` are about calls that return. This shows that it does, unless the bits and
-// their padding, which is less than a bit for each item, would be too many to count.
-pub fn encode_anything(items: [Bits]) -> Slots {
-  proved require Size.of(items.sum(item => item.size) + items.size) is not none
-  claim never panics
-  claim terminates
-
-  erec.encode(items)
-}
-
 // Damage can put any number in an item, so each read has to accept any. A read's own `never panics`
 // doesn't say that, since it leaves out the numbers that its parameter's type or a `require`
 // refuses.
@@ -43,6 +35,18 @@ pub fn read_with_any_number(edit reader: Reader, number: Int) fails ReadError {
   _ = reader.peek(number) catch _ { 0 }
   _ = reader.unsigned(number) catch _ { 0 }
   reader.skip(number)
+}
+
+// ## Encoding and decoding
+
+// The claims of `encode` are about calls that return. This shows that it does, unless the bits and
+// their padding, which is less than a bit for each item, would be too many to count.
+pub fn encode_anything(items: [Bits]) -> Slots {
+  proved require Size.of(items.sum(item => item.size) + items.size) is not none
+  claim never panics
+  claim terminates
+
+  erec.encode(items)
 }
 
 // Stet proves `decode` only for the functions that it's given. All that `decode` learns from a
@@ -123,6 +127,8 @@ pub fn measure_gamma(index: Size, reader: Reader) -> Size? {
   erec.item_size(index, reader, (_, edit code) => code.skip(code.unary()))
 }
 
+// ## Sending and receiving
+
 // Whether `send` gives these packets for the slots, with the frame's settings.
 fn are_sent(packets: [List<u8>], slots: Slots, frame: Frame) -> Bool {
   sent = erec.send(slots, frame.number, frame.packet_size, frame.group_size) catch _ {
@@ -171,7 +177,7 @@ pub fn receive_after_any_loss(
   }
 
   proof only_sent_packets_remain(slots, frame, packets, arrivals)
-  proof only_missing_pieces_are_listed(slots, frame, arrivals)
+  proof only_unrepaired_pieces_are_listed(slots, frame, arrivals)
   proof one_loss_per_group_is_repaired(frame, packets, arrivals)
   received = erec.receive(arrivals, frame.number, max_slots, max_bytes, salvage)
   prove received.slots.match_outside(slots, received.damaged)
@@ -210,6 +216,8 @@ pub proof fn burst_loses_one_per_group(
 
   claim loses_one_per_group(packets, arrivals, group_count)
 }
+
+// ## Sorting arrivals by frame
 
 // With salvage on, a packet has the frame number that it would have if its checksum were right.
 pub proof fn salvage_ignores_just_the_checksum(bytes: [u8], mended: [u8]) {

@@ -26,6 +26,8 @@ ReceiveError is Shown {
 // `salvage`, the answer is what it would be if the checksum were right, so scratched packets are
 // sorted too.
 pub fn frame_number_of(bytes: [u8], salvage: Bool = false) -> Int? {
+  // This leaves open the answer for a bad packet with salvage on. In proved.stet,
+  // `salvage_ignores_just_the_checksum` settles it, by comparing two calls.
   claim if Packet.parse(bytes) is some(good) {
     result == good.frame.number
   } else {

@@ -39,7 +39,7 @@ proof fn only_sent_packets_remain(
   }
 }
 
-proof fn only_missing_pieces_are_listed(slots: Slots, frame: Frame, arrivals: [List<u8>]) {
+proof fn only_unrepaired_pieces_are_listed(slots: Slots, frame: Frame, arrivals: [List<u8>]) {
   spec is_missing = erec.unrepaired(arrivals, frame)
 
   require any pieces: Pieces {

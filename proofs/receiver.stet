@@ -1,6 +1,8 @@
 // What the steps of `receive` hand on to each other.
 part of erec
 
+// ## Gathering the good packets
+
 spec fn fit_frame(arrived: Map<Int, [u8]>, frame: Frame) -> Bool {
   every number, piece in arrived {
     0 <= number < min(frame.packet_count(), 1 << 24) and piece.size == frame.piece_size()
@@ -39,17 +41,7 @@ proof fn gathered_pieces_are_good(arrivals: [List<u8>], frame: Frame, arrived: M
   claim are_good_pieces(arrived, arrivals, frame)
 }
 
-spec fn Assembly.fits(self, frame: Frame) -> Bool {
-  @pieces.count == frame.packet_count()
-    and @pieces.size == frame.piece_size()
-    and @is_missing.size == @pieces.count
-    and @is_listed.size == @pieces.count
-}
-
-// Whether every piece that isn't listed is the one that was sent.
-spec fn Assembly.is_true_to(self, sending: Sending) -> Bool {
-  repair.match_outside(@pieces, sending.pieces, @is_listed)
-}
+// ## Placing their pieces, and checking their groups
 
 // Whether these are the good packets' pieces, with zeros in place of the missing ones.
 spec fn are_placed(pieces: Pieces, is_missing: [Bool], arrivals: [List<u8>], frame: Frame) -> Bool {
@@ -103,6 +95,8 @@ proof fn placed_pieces_show_disagreement(placed: Pieces, arrivals: [List<u8>], f
     same_bytes_give_good_parity(placed, arrivals, frame, group, at, placed.count)
   }
 }
+
+// ## Why unlisted pieces are as sent
 
 // Whether a good packet arrived with this number, and has the piece that was sent.
 spec fn Sending.delivered(self, arrivals: [List<u8>], number: Int) -> Bool {
@@ -216,34 +210,18 @@ proof fn unlisted_pieces_are_as_sent(
   }
 }
 
-// Whether every arrival is one of its packets, a bad packet or another frame's.
-internal spec fn Sending.explains(self, arrivals: [List<u8>], frame_number: Int) -> Bool {
-  @is_right() and every bytes in arrivals {
-    if kept(bytes, frame_number) is some(given) { @has(given) }
-  }
+// ## From pieces to slots
+
+spec fn Assembly.fits(self, frame: Frame) -> Bool {
+  @pieces.count == frame.packet_count()
+    and @pieces.size == frame.piece_size()
+    and @is_missing.size == @pieces.count
+    and @is_listed.size == @pieces.count
 }
 
-// So packets from one sending have only their missing pieces' slots listed.
-internal proof fn one_sending_never_disagrees(sending: Sending, arrivals: [List<u8>]) {
-  spec frame = sending.frame
-
-  require sending.explains(arrivals, frame.number)
-
-  claim every number in 0..frame.packet_count() { not group_disagrees(arrivals, frame, number) }
-
-  if frame.group_count() == 0 { return }
-
-  prove every group in 0..frame.group_count() {
-    every at in 0..frame.piece_size() {
-      if every other, lost in lost_packets(arrivals, frame) {
-        not lost or other % frame.group_count() != group
-      } {
-        good_parity(arrivals, frame, group, at, frame.packet_count()) == 0
-      }
-    }
-  } by {
-    same_bytes_give_good_parity(sending.pieces, arrivals, frame, group, at, frame.packet_count())
-  }
+// Whether every piece that isn't listed is the one that was sent.
+spec fn Assembly.is_true_to(self, sending: Sending) -> Bool {
+  repair.match_outside(@pieces, sending.pieces, @is_listed)
 }
 
 proof fn listed_bit_counts(frame: Frame, is_listed: [Bool], slot: Int, at: Int) {
@@ -288,5 +266,37 @@ proof fn unlisted_slots_are_as_sent(sending: Sending, assembly: Assembly, receiv
       byte_is_in_a_piece(assembly.pieces, at / 8)
       byte_is_in_a_piece(sending.pieces, at / 8)
     }
+  }
+}
+
+// ## Why packets from one sending never disagree
+
+// Whether every arrival is one of its packets, a bad packet or another frame's.
+internal spec fn Sending.explains(self, arrivals: [List<u8>], frame_number: Int) -> Bool {
+  @is_right() and every bytes in arrivals {
+    if kept(bytes, frame_number) is some(given) { @has(given) }
+  }
+}
+
+// So a slot is listed only for a piece that the good packets neither hold nor rebuild.
+internal proof fn one_sending_never_disagrees(sending: Sending, arrivals: [List<u8>]) {
+  spec frame = sending.frame
+
+  require sending.explains(arrivals, frame.number)
+
+  claim every number in 0..frame.packet_count() { not group_disagrees(arrivals, frame, number) }
+
+  if frame.group_count() == 0 { return }
+
+  prove every group in 0..frame.group_count() {
+    every at in 0..frame.piece_size() {
+      if every other, lost in lost_packets(arrivals, frame) {
+        not lost or other % frame.group_count() != group
+      } {
+        good_parity(arrivals, frame, group, at, frame.packet_count()) == 0
+      }
+    }
+  } by {
+    same_bytes_give_good_parity(sending.pieces, arrivals, frame, group, at, frame.packet_count())
   }
 }
