@@ -1,4 +1,7 @@
 // Strings of bits. Wherever bits meet a number or a byte, the first bit is the highest.
+//
+// Several functions need to shift a word by 64 less a count, and get 0 when the count is 0. But a
+// shift by 64 panics, so they shift by 1 and then by 63 less the count.
 
 part proofs/bit_string
 
@@ -263,6 +266,8 @@ inline fn Bits.append_word(edit self, word: u64, count: Int) {
   @tail |= word >> used
   if used + count >= 64 {
     @words.push(@tail)
+
+    // A single shift by `64 - used` would panic when `used` is 0.
     @tail = (word <<% 1) <<% (63 - used)
   }
 
@@ -274,6 +279,8 @@ inline fn Bits.window(self, at: Size) -> u64 {
   claim every i in 0..64 { word_bit(result, i) == @is_set(at + i) }
 
   shift = at % 64
+
+  // A single shift by `64 - shift` would panic when `shift` is 0.
   (@word(at / 64) <<% shift) | ((@word(at / 64 + 1) >> 1) >> (63 - shift))
 }
 
@@ -293,6 +300,7 @@ inline fn as_word(number: Int, width: Width) -> u64 {
   require number >= 0, number >> width == 0
   claim every at in 0..64 { word_bit(result, at) == number_bit(number, width - 1 - at) }
 
+  // A single shift by `64 - width` would panic when `width` is 0.
   (u64(number) << 1) <<% (63 - width)
 }
 
@@ -447,5 +455,6 @@ inline fn as_number(word: u64, width: Width) -> Int {
   claim result >> width == 0
   claim every at in 0..width { number_bit(result, width - 1 - at) == word_bit(word, at) }
 
+  // A single shift by `64 - width` would panic when `width` is 0.
   Int((word >> 1) >> (63 - width))
 }
