@@ -1,6 +1,7 @@
 // Sends five words as packets, loses more and more of them, and shows what comes back.
 import erec { Bits, Reader }
 
+// An item has to say where it ends. This one is a 4-bit count, and then that many letters.
 fn write_word(word: Str) -> Bits {
   var bits = Bits.new()
   bits.put(word.size, 4)
