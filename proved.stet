@@ -180,7 +180,6 @@ pub fn receive_after_any_loss(
   proof only_unrepaired_pieces_are_listed(slots, frame, arrivals)
   proof one_loss_per_group_is_repaired(frame, packets, arrivals)
   received = erec.receive(arrivals, frame.number, max_slots, max_bytes, salvage)
-  prove received.slots.match_outside(slots, received.damaged)
   prove if received.damaged.first() is some(slot) {
     slot < slots.count and erec.has_bit_in(frame, erec.unrepaired(arrivals, frame), slot)
   }

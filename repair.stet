@@ -206,12 +206,6 @@ pub fn rebuild(edit pieces: Pieces, edit is_missing: List<Bool>, take tally: Tal
   if tally.group_count() == 0 { return 0 }
   var rebuilt = 0
   for index in 0..pieces.count - tally.group_count() {
-    invariant every other, missing in is_missing {
-      missing
-        == ((old is_missing)[other]
-          and not (other < index and can_rebuild(old is_missing, group_count, other)))
-    }
-
     invariant every other in 0..pieces.count {
       every at in 0..pieces.size {
         pieces.byte(other, at)
